@@ -1,0 +1,21 @@
+# Notes
+
+## Open questions
+SPEC.md leaves these open. Each has the answer that the package gives today.
+
+- **Are readings whole numbers?** Yes, any Int. With floats, rounding would decide the ties: 0.3 - 0.2 is less than 0.2 - 0.1. A caller scales a fraction to a unit such as a hundredth of a degree.
+- **What is a segment's level?** The middle of its low and high, rounded down, since that gives the smallest error bound. It isn't the mean.
+- **Is a span a time?** No. It counts readings, from 0.
+- **Does touching a level cross it?** A reading that equals the level counts as above it. So 4, 5, 4 crosses 5 twice, and 6, 5, 6 never does.
+
+## Rules that must always hold
+1. Every reading is in exactly one segment, and the segments are in order.
+2. There are never more segments than the budget, and nothing is merged while there's room.
+3. Every reading is between its segment's low and high, and within the error bound of its level.
+4. Every merge joins the neighbors with the smallest combined spread, and the oldest such pair if there's a tie.
+5. A real step keeps its exact position, as long as the budget has a segment for each plateau.
+6. When I ask where the series crossed a level, no crossing is left out, and each place that I'm given has one.
+
+## Other rules
+- A reading that repeats the last one still starts a new segment.
+- The newest segment can be merged as soon as it arrives.
