@@ -1,0 +1,30 @@
+// One flat stretch of a series.
+
+// The readings from position `start` up to, but not including, position `end`. The least of them
+// was `low`, and the greatest was `high`.
+pub data Segment { start: Int, end: Int, low: Int, high: Int }
+  where 0 <= start < end and low <= high and (end - start > 1 or low == high)
+
+// The number of readings in the segment.
+pub fn Segment.size(self) -> Int { @end - @start }
+
+// The distance from low to high, which may be too large for an Int.
+pub fn Segment.spread(self) -> u64 {
+  claim result == @high - @low
+
+  u64(i128(@high) - i128(@low))
+}
+
+// The value that stands for all of the segment's readings: halfway from low to high, rounded down.
+pub fn Segment.level(self) -> Int {
+  claim 0 <= (@high - result) - (result - @low) <= 1
+
+  @low + Int(@spread() / 2)
+}
+
+// The furthest that a reading in the segment is from its level.
+pub fn Segment.error_bound(self) -> u64 {
+  claim result == max(@high - @level(), @level() - @low)
+
+  @spread() - @spread() / 2
+}
