@@ -1,9 +1,127 @@
 // Describes an endless series of readings as a fixed number of flat segments.
+//
+// Each reading starts a new segment. If that exceeds the budget, the two neighbors with the
+// smallest combined spread are merged, so quiet stretches shrink to one entry and steps survive.
 
 pub module
 
 must not panic
 
-import ./segment
+import ./segment { joined }
 
 pub type Segment = segment.Segment
+
+// The most segments that a summary may keep.
+pub type Budget = Int where it >= 1
+
+// All the readings so far, as segments from the oldest to the newest.
+pub type Summary { pub readonly budget: Budget, pub readonly segments: List<Segment> }
+  claim @segments.size <= @budget
+  claim is_unbroken(@segments)
+
+// A summary can number at most 2^63 - 1 readings.
+pub data Full {}
+
+Full is Shown {
+  fn text(self) -> Text { "the summary has no position left for another reading" }
+}
+
+pub fn Summary.new(budget: Budget) -> Summary {
+  claim result.budget == budget and result.segments.is_empty()
+
+  Summary { budget, segments: [] }
+}
+
+// The number of readings so far, which is also the position that the next one will get.
+pub fn Summary.count(self) -> Int { @segments.last()?.end else 0 }
+
+// Records the next reading. It takes time in proportion to the number of segments.
+pub fn Summary.add(edit self, reading: Int) fails Full {
+  spec position = (old self).count()
+
+  claim fails == (position == Int.max_value())
+  claim if fails { identical(self, old self) } else { @count() == position + 1 }
+  claim @budget == old @budget
+  claim if succeeds {
+    arrived =
+      old @segments + [Segment { start: position, end: position + 1, low: reading, high: reading }]
+    if arrived.size <= @budget {
+      @segments == arrived
+    } else {
+      any at in 0..arrived.size - 1 {
+        is_tightest(arrived, at) and is_merge(arrived, at, @segments)
+      }
+    }
+  }
+
+  start = @count()
+  end = start.checked_add(1) else fail Full {}
+  @segments.push(Segment { start, end, low: reading, high: reading })
+  if @segments.size > @budget {
+    at = tightest_pair(@segments)
+    @segments[at] = joined(@segments[at], @segments[at + 1])
+    _ = @segments.remove(at + 1)
+  }
+}
+
+// Finds the neighbors to merge, and returns the index of the older one.
+fn tightest_pair(segments: [Segment]) -> Int {
+  proved require segments.size >= 2 and is_unbroken(segments)
+
+  claim 0 <= result < segments.size - 1 and is_tightest(segments, result)
+
+  var best = 0, least = joined(segments[0], segments[1]).spread()
+  for at in 1..segments.size - 1 {
+    invariant 0 <= best < at and least == combined_spread(segments, best)
+    invariant is_tightest(segments[..at + 1], best)
+
+    spread = joined(segments[at], segments[at + 1]).spread()
+    if spread < least { (best, least) = (at, spread) }
+  }
+
+  best
+}
+
+// The claims above are written in terms of these definitions.
+
+// The first segment starts at 0, and each of the others starts where the one before it ends.
+pub spec fn is_unbroken(segments: [Segment]) -> Bool {
+  every i, each in segments {
+    each.start == if i == 0 { 0 } else { segments[i - 1].end }
+  }
+}
+
+// The spread of the pair at `at` and `at + 1`: the furthest that either's high is above either's
+// low.
+pub spec fn combined_spread(segments: [Segment], at: Int) -> Int {
+  require 0 <= at < segments.size - 1
+
+  (a, b) = (segments[at], segments[at + 1])
+  max(max(a.high - a.low, a.high - b.low), max(b.high - a.low, b.high - b.low))
+}
+
+// No pair has a smaller combined spread than the one at `at`, and no older pair has an equal one.
+pub spec fn is_tightest(segments: [Segment], at: Int) -> Bool {
+  require 0 <= at < segments.size - 1
+
+  every other in 0..segments.size - 1 {
+    if other < at {
+      combined_spread(segments, other) > combined_spread(segments, at)
+    } else {
+      combined_spread(segments, other) >= combined_spread(segments, at)
+    }
+  }
+}
+
+// `after` is `before` with the pair at `at` made into one segment, and nothing else changed.
+pub spec fn is_merge(before: [Segment], at: Int, after: [Segment]) -> Bool {
+  require 0 <= at < before.size - 1
+
+  after.size == before.size - 1
+    and (every i in 0..at { after[i] == before[i] })
+    and (every i in at + 1..after.size { after[i] == before[i + 1] })
+    and after[at].start == before[at].start
+    and after[at].end == before[at + 1].end
+    and after[at].low == min(before[at].low, before[at + 1].low)
+    and after[at].high == max(before[at].high, before[at + 1].high)
+}

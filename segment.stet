@@ -28,3 +28,15 @@ pub fn Segment.error_bound(self) -> u64 {
 
   @spread() - @spread() / 2
 }
+
+// The segment that holds this one's readings, and those of the one that follows it.
+pub fn joined(older: Segment, newer: Segment) -> Segment {
+  require older.end == newer.start
+
+  Segment {
+    start: older.start,
+    end: newer.end,
+    low: min(older.low, newer.low),
+    high: max(older.high, newer.high),
+  }
+}
