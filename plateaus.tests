@@ -59,6 +59,12 @@ test "a summary with no position left refuses a reading, and stays as it was" {
   expect summary.segments == [Segment { start: 0, end: Int.max_value(), low: 0, high: 1 }]
 }
 
+test "a one-reading spike survives long quiet stretches on both sides" {
+  var rng = random.new(1)
+  readings = List.filled_by(20_000, at => rng.below(5) + if at == 7_777 { 9 } else { 0 })
+  expect summary_of(3, readings).segments.map(each => each.start) == [0, 7_777, 7_778]
+}
+
 // A slow model, written from SPEC.md, that keeps every reading in its group.
 fn model_groups(budget: Int, readings: [Int]) -> List<List<Int>> {
   var groups = List<List<Int>>()

@@ -1,6 +1,6 @@
 // Laws about a whole series. A summary forgets its readings, so each law is a function that keeps
 // them at hand as it adds them. Users of the package can't import this file.
-import ./plateaus { Budget, Segment, Summary, is_merge, is_tightest, is_unbroken }
+import ./plateaus { Budget, Segment, Summary, combined_spread, is_unbroken }
 
 // The segment's low and high are the least and the greatest of the readings in its span.
 spec fn fits(segment: Segment, readings: [Int]) -> Bool {
@@ -45,4 +45,102 @@ pub proof fn level_is_close(segment: Segment, reading: Int) {
   claim segment.level() - segment.error_bound()
     <= reading
     <= segment.level() + segment.error_bound()
+}
+
+// Reading `at` is on plateau number `plateau[at]`. There are at most `most` plateaus, one after
+// another, and readings on the same one differ by at most `noise`.
+spec fn has_plateaus(readings: [Int], plateau: [Int], most: Int, noise: Int) -> Bool {
+  plateau.size == readings.size
+    and (every number in plateau { 0 <= number < most })
+    and every i in 0..readings.size {
+      every j in i..readings.size {
+        plateau[i] <= plateau[j]
+          and if plateau[i] == plateau[j] { (readings[i] - readings[j]).abs() <= noise }
+      }
+    }
+}
+
+// Wherever a plateau ends, the series jumps by more than the noise.
+spec fn has_clear_steps(readings: [Int], plateau: [Int], noise: Int) -> Bool {
+  plateau.size == readings.size and every at in 1..readings.size {
+    plateau[at] == plateau[at - 1] or (readings[at] - readings[at - 1]).abs() > noise
+  }
+}
+
+// If the budget has a segment for each plateau, then however long they are, every step between them
+// keeps its exact position, and no segment is wider than the noise.
+pub fn summarize_steps(budget: Budget, readings: [Int], plateau: [Int], noise: Int) -> Summary {
+  proved require has_plateaus(readings, plateau, budget, noise)
+  proved require has_clear_steps(readings, plateau, noise)
+
+  claim succeeds and every segment in result.segments { segment.high - segment.low <= noise }
+  claim succeeds and every at in 1..readings.size {
+    if plateau[at] != plateau[at - 1] {
+      any segment in result.segments { segment.start == at }
+    }
+  }
+
+  var summary = Summary.new(budget)
+  for at, reading in readings {
+    invariant summary.budget == budget and summary.count() == at
+    invariant every segment in summary.segments { fits(segment, readings) }
+    invariant every segment in summary.segments { segment.high - segment.low <= noise }
+
+    spec arrived =
+      summary.segments + [Segment { start: at, end: at + 1, low: reading, high: reading }]
+    prove if arrived.size > budget {
+      any pair in 0..budget { combined_spread(arrived, pair) <= noise }
+    } by {
+      climbs_a_plateau_each(arrived, readings, plateau, budget, noise, budget)
+    }
+
+    summary.add(reading)
+  }
+
+  prove every at in 1..readings.size {
+    if plateau[at] != plateau[at - 1] {
+      any segment in summary.segments { segment.start == at }
+    }
+  } by {
+    covered_once(summary, at)
+  }
+
+  summary
+}
+
+// While no pair is within the noise, each segment is on a later plateau than the one before it.
+proof fn climbs_a_plateau_each(
+  segments: [Segment],
+  readings: [Int],
+  plateau: [Int],
+  most: Int,
+  noise: Int,
+  index: Int,
+) {
+  require has_plateaus(readings, plateau, most, noise), has_clear_steps(readings, plateau, noise)
+  require is_unbroken(segments), 0 <= index < segments.size
+  require every segment in segments {
+    fits(segment, readings) and segment.high - segment.low <= noise
+  }
+
+  claim plateau[segments[index].start] >= index
+    or any pair in 0..index { combined_spread(segments, pair) <= noise }
+
+  if index > 0 {
+    climbs_a_plateau_each(segments, readings, plateau, most, noise, index - 1)
+    on_one_plateau(segments[index], readings, plateau, noise, segments[index].end - 1)
+    prove if plateau[segments[index - 1].start] == plateau[segments[index].end - 1] {
+      combined_spread(segments, index - 1) <= noise
+    }
+  }
+}
+
+// A segment that's no wider than the noise has no step in it.
+proof fn on_one_plateau(segment: Segment, readings: [Int], plateau: [Int], noise: Int, at: Int) {
+  require has_clear_steps(readings, plateau, noise), fits(segment, readings)
+  require segment.high - segment.low <= noise, segment.start <= at < segment.end
+
+  claim plateau[at] == plateau[segment.start]
+
+  if at > segment.start { on_one_plateau(segment, readings, plateau, noise, at - 1) }
 }
