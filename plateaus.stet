@@ -9,6 +9,8 @@ must not panic
 
 import ./segment { joined }
 
+part crossing
+
 pub type Segment = segment.Segment
 
 // The most segments that a summary may keep.
