@@ -11,14 +11,39 @@ pub type Crossing =
   // It crossed at least once at a position from `first` to `last`, including both.
   | within(first: Int, last: Int)
 
+// The earliest position at which this crossing may be.
+pub fn Crossing.first(self) -> Int {
+  match self {
+    :rise(at) | :fall(at) | :within(at, _) => at
+  }
+}
+
+// The latest position at which this crossing may be.
+pub fn Crossing.last(self) -> Int {
+  match self {
+    :rise(at) | :fall(at) | :within(_, at) => at
+  }
+}
+
 // Where a segment's readings are, relative to a level.
 type Side = below | above | both
 
 // Lists every place where the series may have crossed the level, from the oldest to the newest.
 // The places don't overlap, each has at least one crossing, and there are none anywhere else.
 pub fn Summary.crossings(self, level: Int) -> List<Crossing> {
+  claim every i in 1..result.size { result[i - 1].last() < result[i].first() }
+  claim are_reports(result, @segments, @segments.size, level)
+
   var found = List<Crossing>()
   for index in 0..@segments.size {
+    invariant every i in 1..found.size { found[i - 1].last() < found[i].first() }
+    invariant are_reports(found, @segments, index, level)
+    invariant if found.last() is some(latest) {
+      index > 0
+        and latest.last()
+          < @segments[index - 1].end + Int(side_of(@segments[index - 1], level) == :both)
+    }
+
     if crossing_at(@segments, index, level) is some(crossing) { found.push(crossing) }
   }
 
@@ -26,7 +51,7 @@ pub fn Summary.crossings(self, level: Int) -> List<Crossing> {
 }
 
 // The place, if any, that the segment at this index reports.
-fn crossing_at(segments: [Segment], index: Int, level: Int) -> Crossing? {
+internal fn crossing_at(segments: [Segment], index: Int, level: Int) -> Crossing? {
   proved require 0 <= index < segments.size
 
   current = segments[index]
@@ -46,4 +71,17 @@ fn crossing_at(segments: [Segment], index: Int, level: Int) -> Crossing? {
 
 fn side_of(stretch: Segment, level: Int) -> Side {
   if stretch.high < level { :below } else if stretch.low >= level { :above } else { :both }
+}
+
+// `found` holds what the first `count` segments report, and nothing else. proved.stet shows what
+// that means for the readings.
+spec fn are_reports(found: [Crossing], segments: [Segment], count: Int, level: Int) -> Bool {
+  require 0 <= count <= segments.size
+
+  (every crossing in found {
+    any index in 0..count { crossing_at(segments, index, level) == crossing }
+  })
+    and every index in 0..count {
+      if crossing_at(segments, index, level) is some(crossing) { found.has(crossing) }
+    }
 }

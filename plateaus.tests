@@ -162,6 +162,7 @@ fn expect_true_crossings(budget: Budget, readings: [Int], level: Int) {
       :within(from, to) => (from, to)
     }
 
+    expect crossing.first() == first and crossing.last() == last
     if crossing is :rise(_) { expect readings[first] >= level }
     if crossing is :fall(_) { expect readings[first] < level }
     expect previous_last < first <= last < readings.size

@@ -1,6 +1,6 @@
 // Laws about a whole series. A summary forgets its readings, so each law is a function that keeps
 // them at hand as it adds them. Users of the package can't import this file.
-import ./plateaus { Budget, Segment, Summary, combined_spread, is_unbroken }
+import ./plateaus { Budget, Crossing, Segment, Summary, combined_spread, crossing_at, is_unbroken }
 
 // The segment's low and high are the least and the greatest of the readings in its span.
 spec fn fits(segment: Segment, readings: [Int]) -> Bool {
@@ -143,4 +143,104 @@ proof fn on_one_plateau(segment: Segment, readings: [Int], plateau: [Int], noise
   claim plateau[at] == plateau[segment.start]
 
   if at > segment.start { on_one_plateau(segment, readings, plateau, noise, at - 1) }
+}
+
+// This reading and the one before it are on different sides of the level.
+spec fn crosses_at(readings: [Int], at: Int, level: Int) -> Bool {
+  1 <= at < readings.size and (readings[at - 1] < level) != (readings[at] < level)
+}
+
+spec fn includes(crossing: Crossing, position: Int) -> Bool {
+  match crossing {
+    :rise(at) | :fall(at) => position == at
+    :within(first, last) => first <= position <= last
+  }
+}
+
+// The series does what this crossing says that it did.
+spec fn is_real(crossing: Crossing, readings: [Int], level: Int) -> Bool {
+  match crossing {
+    :rise(at) => crosses_at(readings, at, level) and readings[at] >= level
+    :fall(at) => crosses_at(readings, at, level) and readings[at] < level
+    :within(first, last) => 1 <= first
+      and last < readings.size
+      and any at in first..=last { crosses_at(readings, at, level) }
+  }
+}
+
+// No crossing is left out, and each place that's reported has one.
+pub fn find_crossings(budget: Budget, readings: [Int], level: Int) -> List<Crossing> {
+  claim succeeds and every at in 1..readings.size {
+    if crosses_at(readings, at, level) {
+      any crossing in result { includes(crossing, at) }
+    }
+  }
+
+  claim succeeds and every crossing in result { is_real(crossing, readings, level) }
+
+  summary = summarize(budget, readings)
+  found = summary.crossings(level)
+
+  prove every at in 1..readings.size {
+    if crosses_at(readings, at, level) {
+      any crossing in found { includes(crossing, at) }
+    }
+  } by {
+    some_segment_reports(summary, readings, level, at)
+  }
+
+  prove every index in 0..summary.segments.size {
+    if crossing_at(summary.segments, index, level) is some(crossing) {
+      is_real(crossing, readings, level)
+    }
+  } by {
+    report_is_real(summary, readings, level, index)
+  }
+
+  found
+}
+
+// A crossing is reported by the segment that it's in, or by the one before that.
+proof fn some_segment_reports(summary: Summary, readings: [Int], level: Int, at: Int) {
+  require summary.count() == readings.size, crosses_at(readings, at, level)
+  require every segment in summary.segments { fits(segment, readings) }
+
+  claim any index in 0..summary.segments.size {
+    crossing_at(summary.segments, index, level) is some(crossing) and includes(crossing, at)
+  }
+
+  covered_once(summary, at)
+  if summary.segments.find_where(segment => segment.start <= at < segment.end) is some(index) {
+    prove (crossing_at(summary.segments, index, level) is some(own) and includes(own, at))
+      or (index > 0
+        and crossing_at(summary.segments, index - 1, level) is some(previous)
+        and includes(previous, at))
+  }
+}
+
+proof fn report_is_real(summary: Summary, readings: [Int], level: Int, index: Int) {
+  require summary.count() == readings.size, 0 <= index < summary.segments.size
+  require every segment in summary.segments { fits(segment, readings) }
+
+  claim if crossing_at(summary.segments, index, level) is some(crossing) {
+    is_real(crossing, readings, level)
+  }
+
+  segment = summary.segments[index]
+  if not (any at in segment.start + 1..segment.end { crosses_at(readings, at, level) }) {
+    prove every at in segment.start..segment.end {
+      (readings[at] < level) == (readings[segment.start] < level)
+    } by {
+      stays_on_one_side(readings, level, segment.start, at)
+    }
+  }
+}
+
+proof fn stays_on_one_side(readings: [Int], level: Int, from: Int, to: Int) {
+  require 0 <= from <= to < readings.size
+  require every at in from + 1..=to { not crosses_at(readings, at, level) }
+
+  claim (readings[to] < level) == (readings[from] < level)
+
+  if to > from { stays_on_one_side(readings, level, from, to - 1) }
 }
