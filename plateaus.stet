@@ -7,6 +7,8 @@ pub module
 
 must not panic
 
+import bytes { Bytes }
+import json { Json }
 import ./segment { joined }
 
 part crossing
@@ -18,8 +20,11 @@ pub type Budget = Int where it >= 1
 
 // All the readings so far, as segments from the oldest to the newest.
 pub type Summary { pub readonly budget: Budget, pub readonly segments: List<Segment> }
-  claim @segments.size <= @budget
-  claim is_unbroken(@segments)
+  claim @segments.size <= @budget, "has more segments than its budget"
+  claim is_unbroken(@segments), "has segments that don't follow one another from position 0"
+
+// A summary has to outlast the device's restarts. One that's read is tested against the claims.
+pub Summary is Bytes, Json
 
 // A summary can number at most 2^63 - 1 readings.
 pub data Full {}

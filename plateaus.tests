@@ -1,3 +1,5 @@
+import bytes
+import json
 import random
 
 fn summary_of(budget: Budget, readings: [Int]) -> Summary {
@@ -190,4 +192,37 @@ test "crossings match the readings of every series of five small numbers" {
       for level in 0..=4 { expect_true_crossings(budget, readings, level) }
     }
   }
+}
+
+test "a summary that's saved and read back carries on as if it hadn't been" (
+  budget: SmallBudget,
+  before: List<Int>,
+  after: List<Int>,
+) {
+  saved = summary_of(budget, before)
+  var restored = bytes.try_decode<Summary>(bytes.encode(saved)) else panic("it should read back")
+  expect json.decode<Summary>(json.encode(saved)) == saved
+  for reading in after { restored.add(reading) }
+  expect restored == summary_of(budget, before + after)
+}
+
+// Reads a summary from JSON, given the start, end, low and high of each segment.
+fn is_readable(budget: Int, rows: [(Int, Int, Int, Int)]) -> Bool {
+  segments = rows.map(((start, end, low, high)) => {
+    "\{\"start\":{start},\"end\":{end},\"low\":{low},\"high\":{high}}"
+  })
+
+  json.try_decode<Summary>("\{\"budget\":{budget},\"segments\":[{segments.join(",")}]}") is not none
+}
+
+test "a saved summary that breaks a rule is refused" {
+  expect is_readable(2, [(0, 2, 1, 5), (2, 3, 7, 7)])
+  expect not is_readable(0, [])
+  expect not is_readable(1, [(0, 2, 1, 5), (2, 3, 7, 7)])  // Over budget
+  expect not is_readable(2, [(0, 2, 1, 5), (3, 4, 7, 7)])  // A gap
+  expect not is_readable(2, [(0, 2, 1, 5), (1, 3, 7, 7)])  // An overlap
+  expect not is_readable(2, [(1, 2, 5, 5)])                // No position 0
+  expect not is_readable(2, [(0, 0, 5, 5)])                // No readings
+  expect not is_readable(2, [(0, 2, 5, 1)])                // A low above the high
+  expect not is_readable(2, [(0, 1, 1, 5)])                // One reading with two values
 }
