@@ -1,2 +1,71 @@
 # plateaus
-A Stet package that describes an endless series of readings as a fixed number of flat segments.
+A Stet package that describes an endless series of readings as a fixed number of flat segments. Each reading starts a new segment. When that exceeds the budget, the two neighbors with the smallest combined spread are merged, and a tie goes to the oldest pair. Quiet years shrink to one entry, and abrupt steps keep their positions.
+
+Add it to your program with `stet add DIR local/plateaus`, where DIR is this folder.
+
+```stet
+import local/plateaus { Summary }
+
+fn main() {
+  var summary = Summary.new(3)
+  for reading in [20, 22, 21, 20, 80, 82, 81, 19, 21] { summary.add(reading) }
+
+  for segment in summary.segments {
+    Console.print("{segment.start}..{segment.end}: {segment.level()} ± {segment.error_bound()}")
+  }
+
+  for crossing in summary.crossings(50) {
+    Console.print(match crossing {
+      :rise(at) => "rose at {at}"
+      :fall(at) => "fell at {at}"
+      :within(first, last) => "crossed somewhere from {first} to {last}"
+    })
+  }
+}
+```
+```text
+0..4: 21 ± 1
+4..7: 81 ± 1
+7..9: 20 ± 1
+rose at 4
+fell at 7
+```
+demo/main.stet is a longer example, which keeps ten years of a freezer's temperatures in eight segments.
+
+## Using it
+A reading is any Int, so that spreads and ties are exact. Give fractions in a small unit, such as hundredths of a degree. A position counts readings from 0.
+
+| Call | What it does |
+|-|-|
+| `Summary.new(budget)` | Starts an empty summary. A budget below 1 panics, so check one from outside with `Budget.of(n)`. |
+| `summary.add(reading)` | Records the next reading. It fails with `Full` only after 2^63 - 1 readings. |
+| `summary.count()` | The number of readings so far. |
+| `summary.segments` | The segments, oldest first. |
+| `summary.crossings(level)` | Every place where the series may have crossed the level, oldest first. |
+| `segment.start`, `.end`, `.size()` | Its span, which includes `start` but not `end`, and the number of readings in it. |
+| `segment.low`, `.high`, `.spread()` | Its least and greatest readings, and the distance between them, as a u64. |
+| `segment.level()`, `.error_bound()` | The middle of low and high, rounded down, and the furthest that a reading is from that, as a u64. |
+
+**Crossings.** The series crosses a level at a position if that reading and the one before it are on different sides. A reading that equals the level counts as above it. `:rise(at)` and `:fall(at)` are exact. `:within(first, last)` comes from a segment with readings on both sides, and means one or more crossings at positions from `first` to `last`, including both. Every kind has `first()` and `last()`.
+
+**Saving.** To outlast a restart, write a summary with `bytes.encode(summary)`, and read it with `bytes.try_decode<Summary>(saved)`. The json module works too.
+
+**Choosing a budget.** Allow a segment for each plateau, and two more for each spike in the middle of one. If there are more plateaus than that, the pairs with the smallest spreads are merged, and their error bounds grow to show it.
+
+**Cost.** A segment is four Ints, and memory doesn't grow once the budget is reached. `add` briefly holds one segment over the budget, and looks at every pair. On our machine it took about 55 ns with a budget of 50, over 100 million readings, and 1 µs with a budget of 1,000.
+
+## What's proved
+For every budget and every series:
+- Each reading is in exactly one segment, and the segments are in order.
+- After each call there are no more segments than the budget, and nothing is merged while there's room.
+- A segment's low and high are the least and greatest of its readings, and each reading is within the error bound of the level.
+- Every merge joins the pair with the smallest combined spread, or the oldest such pair, and changes no other segment.
+- Suppose that the series has no more plateaus than the budget, that readings on one plateau differ by at most some noise, and that each step between plateaus is larger than that noise. Then every step starts a segment, and no segment's spread is more than the noise.
+- `crossings` leaves no crossing out. Each place that it gives has at least one, each rise and fall has the right direction, and the places are in order and don't overlap.
+- No call panics, given a valid budget.
+
+The laws about a whole series are in proved.stet.
+
+## What's only tested or checked at run time
+- It's tested that a saved summary reads back and carries on as before, and that a `:within` covers just its segment and that segment's edges.
+- A summary that's read is checked, and refused if it's over budget or has a gap, an overlap or an impossible segment. That can't detect damage that leaves a possible summary, such as a changed high.
