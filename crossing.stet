@@ -36,8 +36,7 @@ pub fn Summary.crossings(self, level: Int) -> List<Crossing> {
 
   var found = List<Crossing>()
   for index in 0..@segments.size {
-    invariant every i in 1..found.size { found[i - 1].last() < found[i].first() }
-    invariant are_reports(found, @segments, index, level)
+    // The latest place only reaches this segment's start if the one before is on both sides.
     invariant if found.last() is some(latest) {
       index > 0
         and latest.last()

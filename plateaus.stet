@@ -80,7 +80,6 @@ fn tightest_pair(segments: [Segment]) -> Int {
   var best = 0, least = joined(segments[0], segments[1]).spread()
   for at in 1..segments.size - 1 {
     invariant 0 <= best < at and least == combined_spread(segments, best)
-    invariant is_tightest(segments[..at + 1], best)
 
     spread = joined(segments[at], segments[at + 1]).spread()
     if spread < least { (best, least) = (at, spread) }

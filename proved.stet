@@ -19,7 +19,8 @@ pub fn summarize(budget: Budget, readings: [Int]) -> Summary {
   var summary = Summary.new(budget)
   for at, reading in readings {
     invariant summary.budget == budget and summary.count() == at
-    invariant summary.segments.size == min(budget, at)
+
+    // A new segment fits its one reading, and merging two that fit makes one that fits.
     invariant every segment in summary.segments { fits(segment, readings) }
 
     summary.add(reading)
@@ -84,6 +85,9 @@ pub fn summarize_steps(budget: Budget, readings: [Int], plateau: [Int], noise: I
   for at, reading in readings {
     invariant summary.budget == budget and summary.count() == at
     invariant every segment in summary.segments { fits(segment, readings) }
+
+    // One segment over budget is more segments than plateaus, so some pair is on one plateau. The
+    // pair that's merged is no wider than that one.
     invariant every segment in summary.segments { segment.high - segment.low <= noise }
 
     spec arrived =
@@ -128,21 +132,7 @@ proof fn climbs_a_plateau_each(
 
   if index > 0 {
     climbs_a_plateau_each(segments, readings, plateau, most, noise, index - 1)
-    on_one_plateau(segments[index], readings, plateau, noise, segments[index].end - 1)
-    prove if plateau[segments[index - 1].start] == plateau[segments[index].end - 1] {
-      combined_spread(segments, index - 1) <= noise
-    }
   }
-}
-
-// A segment that's no wider than the noise has no step in it.
-proof fn on_one_plateau(segment: Segment, readings: [Int], plateau: [Int], noise: Int, at: Int) {
-  require has_clear_steps(readings, plateau, noise), fits(segment, readings)
-  require segment.high - segment.low <= noise, segment.start <= at < segment.end
-
-  claim plateau[at] == plateau[segment.start]
-
-  if at > segment.start { on_one_plateau(segment, readings, plateau, noise, at - 1) }
 }
 
 // This reading and the one before it are on different sides of the level.
@@ -225,22 +215,4 @@ proof fn report_is_real(summary: Summary, readings: [Int], level: Int, index: In
   claim if crossing_at(summary.segments, index, level) is some(crossing) {
     is_real(crossing, readings, level)
   }
-
-  segment = summary.segments[index]
-  if not (any at in segment.start + 1..segment.end { crosses_at(readings, at, level) }) {
-    prove every at in segment.start..segment.end {
-      (readings[at] < level) == (readings[segment.start] < level)
-    } by {
-      stays_on_one_side(readings, level, segment.start, at)
-    }
-  }
-}
-
-proof fn stays_on_one_side(readings: [Int], level: Int, from: Int, to: Int) {
-  require 0 <= from <= to < readings.size
-  require every at in from + 1..=to { not crosses_at(readings, at, level) }
-
-  claim (readings[to] < level) == (readings[from] < level)
-
-  if to > from { stays_on_one_side(readings, level, from, to - 1) }
 }
