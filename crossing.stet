@@ -32,7 +32,7 @@ type Side = below | above | both
 // The places don't overlap, each has at least one crossing, and there are none anywhere else.
 pub fn Summary.crossings(self, level: Int) -> List<Crossing> {
   claim every i in 1..result.size { result[i - 1].last() < result[i].first() }
-  claim are_reports(result, @segments, @segments.size, level)
+  claim are_reports(result, @segments, level)
 
   var found = List<Crossing>()
   for index in 0..@segments.size {
@@ -72,15 +72,13 @@ fn side_of(stretch: Segment, level: Int) -> Side {
   if stretch.high < level { :below } else if stretch.low >= level { :above } else { :both }
 }
 
-// `found` holds what the first `count` segments report, and nothing else. proved.stet shows what
-// that means for the readings.
-spec fn are_reports(found: [Crossing], segments: [Segment], count: Int, level: Int) -> Bool {
-  require 0 <= count <= segments.size
-
+// `found` holds what the segments report, and nothing else. proved.stet shows what that means for
+// the readings.
+spec fn are_reports(found: [Crossing], segments: [Segment], level: Int) -> Bool {
   (every crossing in found {
-    any index in 0..count { crossing_at(segments, index, level) == crossing }
+    any index in 0..segments.size { crossing_at(segments, index, level) == crossing }
   })
-    and every index in 0..count {
+    and every index in 0..segments.size {
       if crossing_at(segments, index, level) is some(crossing) { found.has(crossing) }
     }
 }
