@@ -1,5 +1,5 @@
 # plateaus
-A Stet package that describes an endless series of readings as a fixed number of flat segments. Each reading starts a new segment. When that exceeds the budget, the two neighbors with the smallest combined spread are merged, and a tie goes to the oldest pair. Quiet years shrink to one entry, and abrupt steps keep their positions.
+A Stet package that describes an endless series of readings as a fixed number of flat segments. Each reading starts a new segment. When that exceeds the budget, the two neighbors with the smallest combined spread are merged, and a tie goes to the oldest pair. Quiet years shrink to one entry, and steps that stand out from the noise keep their positions, if the budget has room for them.
 
 Add it to your program with `stet add DIR local/plateaus`, where DIR is this folder.
 
@@ -50,7 +50,9 @@ A reading is any Int, so that spreads and ties are exact. Give fractions in a sm
 
 **Saving.** To outlast a restart, write a summary with `bytes.encode(summary)`, and read it with `bytes.try_decode<Summary>(saved)`. The json module works too.
 
-**Choosing a budget.** Allow a segment for each plateau, and two more for each spike in the middle of one. If there are more plateaus than that, the pairs with the smallest spreads are merged, and their error bounds grow to show it.
+**Choosing a budget.** Allow a segment for each plateau. A spike in the middle of one makes it three. That keeps every step's exact position if *every* step is larger than the noise, which is the spread of the noisiest plateau anywhere in the series. A step is measured between the two readings where the plateaus meet.
+
+A step that's no larger than that noise may be lost, even between two quiet plateaus. With a budget of 3, the series 100, 100, 110, 110, 0, 40 loses its step at position 2, since merging 100 with 110 costs less than merging 0 with 40. Such a step can also cost a larger one its position, and so can having more plateaus than the budget. Either way, the error bounds grow to show it.
 
 **Cost.** A segment is four Ints, and memory doesn't grow once the budget is reached. `add` briefly holds one segment over the budget, and looks at every pair. On our machine it took about 55 ns with a budget of 50, over 100 million readings, and 1 µs with a budget of 1,000.
 

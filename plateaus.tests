@@ -67,6 +67,22 @@ test "a one-reading spike survives long quiet stretches on both sides" {
   expect summary_of(3, readings).segments.map(each => each.start) == [0, 7_777, 7_778]
 }
 
+test "a step is lost if another plateau's noise is larger, even with a segment for each plateau" {
+  // The plateaus are 100, 100 and 110, 110 and 0, 40.
+  expect shown(3, [100, 100, 110, 110, 0, 40]) == "0..4:100/110 4..5:0/0 5..6:40/40"
+}
+
+test "a step has to be larger than the noise, and not just equal to it" {
+  expect shown(3, [100, 100, 140, 140, 0, 40]) == "0..4:100/140 4..5:0/0 5..6:40/40"
+  expect shown(3, [100, 100, 141, 141, 0, 40]) == "0..2:100/100 2..4:141/141 4..6:0/40"
+}
+
+test "one step that's within the noise can cost a larger step its position" {
+  // The plateaus are 21 and 50, 30 and 20, 0, so the noise is 20. The step of 10 is merged first,
+  // and then the step of 29 is the tightest pair.
+  expect shown(3, [21, 50, 30, 20, 0]) == "0..2:21/50 2..4:20/30 4..5:0/0"
+}
+
 // A slow model, written from SPEC.md, that keeps every reading in its group.
 fn model_groups(budget: Int, readings: [Int]) -> List<List<Int>> {
   var groups = List<List<Int>>()

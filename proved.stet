@@ -68,8 +68,9 @@ spec fn has_clear_steps(readings: [Int], plateau: [Int], noise: Int) -> Bool {
   }
 }
 
-// If the budget has a segment for each plateau, then however long they are, every step between them
-// keeps its exact position, and no segment is wider than the noise.
+// If the budget has a segment for each plateau, and every step is larger than the noise of the
+// noisiest one, then however long they are, every step keeps its exact position, and no segment is
+// wider than the noise.
 pub fn summarize_steps(budget: Budget, readings: [Int], plateau: [Int], noise: Int) -> Summary {
   proved require has_plateaus(readings, plateau, budget, noise)
   proved require has_clear_steps(readings, plateau, noise)
