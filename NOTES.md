@@ -13,7 +13,7 @@ SPEC.md leaves these open. Each has the answer that the package gives today.
 2. There are never more segments than the budget, and nothing is merged while there's room.
 3. Every reading is between its segment's low and high, and within the error bound of its level.
 4. Every merge joins the neighbors with the smallest combined spread, and the oldest such pair if there's a tie.
-5. Every step keeps its exact position, as long as the budget has a segment for each plateau, and every step is larger than the noise of the noisiest plateau. A step is the distance between the two readings where plateaus meet, and a plateau's noise is the distance from its least reading to its greatest.
+5. Every step keeps its exact position, as long as the budget has a segment for each plateau, and every step is larger than the noise of the noisiest plateau. A step is the distance between the two readings where plateaus meet, and a plateau's noise is the distance from its least reading to its greatest. With two segments for each plateau, less one, each step that's larger than that noise keeps its position, however small the others are.
 6. When I ask where the series crossed a level, no crossing is left out, and each place that I'm given has one.
 
 ## Other rules

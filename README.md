@@ -54,6 +54,8 @@ A reading is any Int, so that spreads and ties are exact. Give fractions in a sm
 
 A step that's no larger than that noise may be lost, even between two quiet plateaus. With a budget of 3, the series 100, 100, 110, 110, 0, 40 loses its step at position 2, since merging 100 with 110 costs less than merging 0 with 40. Such a step can also cost a larger one its position, and so can having more plateaus than the budget. Either way, the error bounds grow to show it.
 
+If some steps may be that small, allow two segments for each plateau, less one. Then no segment is wider than the noise, and each step that's larger than the noise keeps its position, whatever the others are.
+
 **Cost.** A segment is four Ints, and memory doesn't grow once the budget is reached. `add` briefly holds one segment over the budget, and looks at every pair. On our machine it took about 55 ns with a budget of 50, over 100 million readings, and 1 µs with a budget of 1,000.
 
 ## What's proved
@@ -63,6 +65,7 @@ For every budget and every series:
 - A segment's low and high are the least and greatest of its readings, and each reading is within the error bound of the level.
 - Every merge joins the pair with the smallest combined spread, or the oldest such pair, and changes no other segment.
 - Suppose that the series has no more plateaus than the budget, that readings on one plateau differ by at most some noise, and that each step between plateaus is larger than that noise. Then every step starts a segment, and no segment's spread is more than the noise.
+- If the budget is at least twice the number of plateaus, less one, then the steps may be any size. No segment's spread is more than the noise, and each step that's larger than the noise starts a segment.
 - `crossings` leaves no crossing out. Each place that it gives has at least one, each rise and fall has the right direction, and the places are in order and don't overlap.
 - No call panics, given a valid budget.
 

@@ -83,6 +83,13 @@ test "one step that's within the noise can cost a larger step its position" {
   expect shown(3, [21, 50, 30, 20, 0]) == "0..2:21/50 2..4:20/30 4..5:0/0"
 }
 
+test "with one segment less than the spare room needs, a segment can be wider than the noise" {
+  // The three plateaus are 0, 20 and 30, 50, 30 and 20, 0, so the noise is 20.
+  readings = [0, 20, 30, 50, 30, 20, 0]
+  expect summary_of(4, readings).segments.max_by(each => each.spread())?.spread() == 30
+  expect summary_of(5, readings).segments.all(each => each.spread() <= 20)
+}
+
 // A slow model, written from SPEC.md, that keeps every reading in its group.
 fn model_groups(budget: Int, readings: [Int]) -> List<List<Int>> {
   var groups = List<List<Int>>()

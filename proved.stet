@@ -136,6 +136,76 @@ proof fn climbs_a_plateau_each(
   }
 }
 
+// With two segments for each plateau, less one, it doesn't matter how small some steps are. No
+// segment is wider than the noise, so each jump that's larger than the noise keeps its position.
+pub fn summarize_with_spare_room(
+  budget: Budget,
+  readings: [Int],
+  plateau: [Int],
+  most: Int,
+  noise: Int,
+) -> Summary {
+  proved require has_plateaus(readings, plateau, most, noise), budget >= 2 * most - 1
+
+  claim succeeds and every segment in result.segments { segment.high - segment.low <= noise }
+  claim succeeds and every at in 1..readings.size {
+    if (readings[at] - readings[at - 1]).abs() > noise {
+      any segment in result.segments { segment.start == at }
+    }
+  }
+
+  var summary = Summary.new(budget)
+  for at, reading in readings {
+    invariant summary.budget == budget and summary.count() == at
+    invariant every segment in summary.segments { fits(segment, readings) }
+
+    // One segment over budget is two for each plateau, so some pair has no step anywhere in it.
+    invariant every segment in summary.segments { segment.high - segment.low <= noise }
+
+    spec arrived =
+      summary.segments + [Segment { start: at, end: at + 1, low: reading, high: reading }]
+    prove if arrived.size > budget {
+      any pair in 0..budget { combined_spread(arrived, pair) <= noise }
+    } by {
+      climbs_a_plateau_each_pair(arrived, readings, plateau, most, noise, most)
+    }
+
+    summary.add(reading)
+  }
+
+  prove every at in 1..readings.size {
+    if (readings[at] - readings[at - 1]).abs() > noise {
+      any segment in summary.segments { segment.start == at }
+    }
+  } by {
+    covered_once(summary, at)
+  }
+
+  summary
+}
+
+// Take the segments two at a time. While no such pair is within the noise, each ends on a later
+// plateau than the one before it.
+proof fn climbs_a_plateau_each_pair(
+  segments: [Segment],
+  readings: [Int],
+  plateau: [Int],
+  most: Int,
+  noise: Int,
+  pairs: Int,
+) {
+  require has_plateaus(readings, plateau, most, noise)
+  require is_unbroken(segments), 1 <= pairs, 2 * pairs <= segments.size
+  require every segment in segments { fits(segment, readings) }
+
+  claim plateau[segments[2 * pairs - 1].end - 1] >= pairs
+    or any pair in 0..2 * pairs - 1 { combined_spread(segments, pair) <= noise }
+
+  if pairs > 1 {
+    climbs_a_plateau_each_pair(segments, readings, plateau, most, noise, pairs - 1)
+  }
+}
+
 // This reading and the one before it are on different sides of the level.
 spec fn crosses_at(readings: [Int], at: Int, level: Int) -> Bool {
   1 <= at < readings.size and (readings[at - 1] < level) != (readings[at] < level)

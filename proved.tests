@@ -4,3 +4,10 @@ test "three noisy plateaus keep their steps in a budget of three" {
   summary = summarize_steps(3, readings, [0, 0, 0, 0, 1, 2, 2, 2], 2)
   expect summary.segments.map(segment => segment.start) == [0, 4, 5]
 }
+
+test "with spare room, a step that's within the noise costs no larger step its position" {
+  // A budget of 3 loses the step at position 1, as plateaus.tests shows.
+  readings = [21, 50, 30, 20, 0, 20, 0, 20]
+  summary = summarize_with_spare_room(5, readings, [0, 1, 1, 2, 2, 2, 2, 2], 3, 20)
+  expect summary.segments.map(segment => segment.start) == [0, 1, 2, 4, 7]
+}
