@@ -67,10 +67,12 @@ For every budget and every series:
 - Suppose that the series has no more plateaus than the budget, that readings on one plateau differ by at most some noise, and that each step between plateaus is larger than that noise. Then every step starts a segment, and no segment's spread is more than the noise.
 - If the budget is at least twice the number of plateaus, less one, then the steps may be any size. No segment's spread is more than the noise, and each step that's larger than the noise starts a segment.
 - `crossings` leaves no crossing out. Each place that it gives has at least one, each rise and fall has the right direction, and the places are in order and don't overlap.
+- Where one segment is wholly below the level and the next is wholly above it, or the other way around, `crossings` gives an exact `:rise` or `:fall`. Each `:within` comes from one segment that has readings on both sides, and reaches no further than that segment's edges.
 - No call panics, given a valid budget.
 
 The laws about a whole series are in proved.stet.
 
 ## What's only tested or checked at run time
-- It's tested that a saved summary reads back and carries on as before, and that a `:within` covers just its segment and that segment's edges.
+- It's tested that a saved summary reads back and carries on as before.
+- It's tested, on every series of five readings from 0 to 3, that no narrower answer than `crossings` gives would be true of every series that fits the segments.
 - A summary that's read is checked, and refused if it's over budget or has a gap, an overlap or an impossible segment. That can't detect damage that leaves a possible summary, such as a changed high.

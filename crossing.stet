@@ -13,6 +13,8 @@ pub type Crossing =
 
 // The earliest position at which this crossing may be.
 pub fn Crossing.first(self) -> Int {
+  claim self == :rise(result) or self == :fall(result) or self is :within(at, _) and at == result
+
   match self {
     :rise(at) | :fall(at) | :within(at, _) => at
   }
@@ -20,6 +22,8 @@ pub fn Crossing.first(self) -> Int {
 
 // The latest position at which this crossing may be.
 pub fn Crossing.last(self) -> Int {
+  claim self == :rise(result) or self == :fall(result) or self is :within(_, at) and at == result
+
   match self {
     :rise(at) | :fall(at) | :within(_, at) => at
   }
@@ -33,6 +37,31 @@ type Side = below | above | both
 pub fn Summary.crossings(self, level: Int) -> List<Crossing> {
   claim every i in 1..result.size { result[i - 1].last() < result[i].first() }
   claim are_reports(result, @segments, level)
+
+  // Where neighbors are wholly on opposite sides, the crossing is exact and has its direction.
+  claim every i in 1..@segments.size {
+    (older, newer) = (@segments[i - 1], @segments[i])
+    (if older.high < level <= newer.low { result.has(:rise(newer.start)) })
+      and if newer.high < level <= older.low { result.has(:fall(newer.start)) }
+  }
+
+  // Only a segment that's on both sides gives a `within`, which reaches no further than its edges.
+  claim every crossing in result {
+    if crossing is :within(first, last) {
+      any each in @segments {
+        straddles(each, level)
+          and each.start <= first <= each.start + 1
+          and each.end - 1 <= last <= each.end
+      }
+    }
+  }
+
+  // The edge between two such segments ends the older one's `within`.
+  claim every i in 1..@segments.size {
+    if straddles(@segments[i - 1], level) and straddles(@segments[i], level) {
+      any crossing in result { crossing is :within(_, last) and last == @segments[i].start }
+    }
+  }
 
   var found = List<Crossing>()
   for index in 0..@segments.size {
@@ -71,6 +100,9 @@ internal fn crossing_at(segments: [Segment], index: Int, level: Int) -> Crossing
 fn side_of(stretch: Segment, level: Int) -> Side {
   if stretch.high < level { :below } else if stretch.low >= level { :above } else { :both }
 }
+
+// The segment has a reading on each side of the level.
+spec fn straddles(stretch: Segment, level: Int) -> Bool { stretch.low < level <= stretch.high }
 
 // `found` holds what the segments report, and nothing else. proved.stet shows what that means for
 // the readings.

@@ -208,11 +208,57 @@ test "crossings match the readings of any series" (
   expect_true_crossings(budget, readings, level)
 }
 
+// Every series of five readings from 0 to 3.
+fn small_series() -> List<List<Int>> {
+  List.filled_by(4.pow(5), code => List.filled_by(5, at => code / 4.pow(at) % 4))
+}
+
 test "crossings match the readings of every series of five small numbers" {
-  for code in 0..4.pow(5) {
-    readings = List.filled_by(5, at => code / 4.pow(at) % 4)
+  for readings in small_series() {
     for budget in 1..=5 {
       for level in 0..=4 { expect_true_crossings(budget, readings, level) }
+    }
+  }
+}
+
+// What a series does at one position, relative to a level.
+type Move = stays | rises | falls
+
+fn move_at(readings: [Int], at: Int, level: Int) -> Move {
+  (before, after) = (readings[at - 1], readings[at])
+  if before < level <= after { :rises } else if after < level <= before { :falls } else { :stays }
+}
+
+fn describes(summary: Summary, readings: [Int]) -> Bool {
+  summary.segments.all(each => {
+    span = readings[each.start..each.end]
+    span.min() == each.low and span.max() == each.high
+  })
+}
+
+test "a position is in a `within` only if series that fit the same segments disagree about it" {
+  all_series = small_series()
+  var summaries = Set<(Int, List<Segment>)>()
+  for readings in all_series {
+    for budget in 1..=5 {
+      summaries.add((budget, summary_of(budget, readings).segments))
+    }
+  }
+
+  for (budget, segments) in summaries {
+    summary = Summary { budget, segments }
+    candidates = all_series.filter(readings => describes(summary, readings))
+    for level in 0..=4 {
+      found = summary.crossings(level)
+      for at in 1..5 {
+        place = found.first_where(crossing => crossing.first() <= at <= crossing.last())
+        match Set.of(candidates.map(readings => move_at(readings, at, level))).keys() {
+          [:stays] => expect place is none
+          [:rises] => expect place == :rise(at)
+          [:falls] => expect place == :fall(at)
+          else => expect place is some(:within(_, _))
+        }
+      }
     }
   }
 }
