@@ -75,6 +75,8 @@ pub fn summarize_steps(budget: Budget, readings: [Int], plateau: [Int], noise: I
   proved require has_plateaus(readings, plateau, budget, noise)
   proved require has_clear_steps(readings, plateau, noise)
 
+  claim succeeds and result.count() == readings.size
+  claim succeeds and every segment in result.segments { fits(segment, readings) }
   claim succeeds and every segment in result.segments { segment.high - segment.low <= noise }
   claim succeeds and every at in 1..readings.size {
     if plateau[at] != plateau[at - 1] {
@@ -285,5 +287,84 @@ proof fn report_is_real(summary: Summary, readings: [Int], level: Int, index: In
 
   claim if crossing_at(summary.segments, index, level) is some(crossing) {
     is_real(crossing, readings, level)
+  }
+}
+
+// Every reading on this plateau is below the level.
+spec fn is_below(readings: [Int], plateau: [Int], number: Int, level: Int) -> Bool {
+  plateau.size == readings.size and every at, reading in readings {
+    if plateau[at] == number { reading < level }
+  }
+}
+
+// Every reading on this plateau is above the level, or equal to it.
+spec fn is_above(readings: [Int], plateau: [Int], number: Int, level: Int) -> Bool {
+  plateau.size == readings.size and every at, reading in readings {
+    if plateau[at] == number { reading >= level }
+  }
+}
+
+// With clear steps and a segment for each plateau, a step from one side of the level to the other
+// comes back as an exact rise or fall. Only a level inside a plateau's noise gives a `within`.
+pub fn find_step_crossings(
+  budget: Budget,
+  readings: [Int],
+  plateau: [Int],
+  noise: Int,
+  level: Int,
+) -> List<Crossing> {
+  proved require has_plateaus(readings, plateau, budget, noise)
+  proved require has_clear_steps(readings, plateau, noise)
+
+  claim succeeds and every at in 1..readings.size {
+    if is_below(readings, plateau, plateau[at - 1], level)
+        and is_above(readings, plateau, plateau[at], level) {
+      result.has(:rise(at))
+    }
+  }
+
+  claim succeeds and every at in 1..readings.size {
+    if is_above(readings, plateau, plateau[at - 1], level)
+        and is_below(readings, plateau, plateau[at], level) {
+      result.has(:fall(at))
+    }
+  }
+
+  // A `within` stays on one plateau and its two edges, and that plateau is on both sides.
+  claim succeeds and every crossing in result {
+    if crossing is :within(first, last) {
+      1 <= first <= last < readings.size
+        and (every at in first..last { plateau[at] == plateau[first] })
+        and not is_below(readings, plateau, plateau[first], level)
+        and not is_above(readings, plateau, plateau[first], level)
+    }
+  }
+
+  summary = summarize_steps(budget, readings, plateau, noise)
+
+  prove every segment in summary.segments {
+    every at in segment.start..segment.end { plateau[at] == plateau[segment.start] }
+  } by {
+    stays_on_one_plateau(segment, readings, plateau, noise, at)
+  }
+
+  summary.crossings(level)
+}
+
+// A segment that's no wider than the noise has no clear step inside it.
+proof fn stays_on_one_plateau(
+  segment: Segment,
+  readings: [Int],
+  plateau: [Int],
+  noise: Int,
+  at: Int,
+) {
+  require has_clear_steps(readings, plateau, noise), segment.start <= at < segment.end
+  require fits(segment, readings), segment.high - segment.low <= noise
+
+  claim plateau[at] == plateau[segment.start]
+
+  if at > segment.start {
+    stays_on_one_plateau(segment, readings, plateau, noise, at - 1)
   }
 }

@@ -11,3 +11,11 @@ test "with spare room, a step that's within the noise costs no larger step its p
   summary = summarize_with_spare_room(5, readings, [0, 1, 1, 2, 2, 2, 2, 2], 3, 20)
   expect summary.segments.map(segment => segment.start) == [0, 1, 2, 4, 7]
 }
+
+test "clear steps cross a level exactly, unless it's inside a plateau's noise" {
+  (readings, plateau) = ([10, 12, 11, 30, 32, 31, 15, 16], [0, 0, 0, 1, 1, 1, 2, 2])
+  expect find_step_crossings(3, readings, plateau, 2, 20) == [:rise(3), :fall(6)]
+  expect find_step_crossings(3, readings, plateau, 2, 30) == [:rise(3), :fall(6)]
+  expect find_step_crossings(3, readings, plateau, 2, 31) == [:within(3, 6)]
+  expect find_step_crossings(3, readings, plateau, 2, 16) == [:rise(3), :within(6, 7)]
+}
