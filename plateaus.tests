@@ -1,4 +1,5 @@
 import bytes
+import codec
 import json
 import random
 
@@ -275,18 +276,91 @@ test "a summary that's saved and read back carries on as if it hadn't been" (
   expect restored == summary_of(budget, before + after)
 }
 
-// Reads a summary from JSON, given the start, end, low and high of each segment.
-fn is_readable(budget: Int, rows: [(Int, Int, Int, Int)]) -> Bool {
+// What the first version wrote for these readings. Devices may hold such bytes, so never change
+// them to make a test pass.
+data Sample { budget: Budget, readings: List<Int>, hex: Text, json: Text }
+
+const samples: List<Sample> = [
+  Sample { budget: 3, readings: [], hex: "82ee8132996003", json: `{"budget":3,"segments":[]}` },
+  Sample {
+    budget: 3,
+    readings: [20, 22, 21, 20, 80, 82, 81, -19, -21],
+    hex: "82ee813299a304241fd025f4612084041400160718500418520934073203",
+    json: `{"budget":3,"segments":[{"start":0,"end":4,"low":20,"high":22},`
+      + `{"start":4,"end":7,"low":80,"high":82},{"start":7,"end":9,"low":-21,"high":-19}]}`,
+  },
+  Sample {
+    budget: 300,
+    readings: [Int.min_value(), Int.max_value()],
+    hex: "82ee813299a204241fd025f4612084013fffffffffffffff7f003fffffffffffffff7f"
+      + "021fffffffffffffff7f011fffffffffffffff7f192c01",
+    json: `{"budget":300,"segments":[`
+      + `{"start":0,"end":1,"low":-9223372036854775808,"high":-9223372036854775808},`
+      + `{"start":1,"end":2,"low":9223372036854775807,"high":9223372036854775807}]}`,
+  },
+]
+
+fn from_hex(hex: Str) -> List<u8> { codec.from_hex(hex) else panic("it should be hex") }
+
+test "what the first version saved still reads back" {
+  for sample in samples {
+    expected = summary_of(sample.budget, sample.readings)
+    expect bytes.try_decode<Summary>(from_hex(sample.hex)) == expected
+    expect json.try_decode<Summary>(sample.json) == expected
+  }
+}
+
+test "a summary is written as the first version wrote it, so that one can still read it" {
+  for sample in samples {
+    summary = summary_of(sample.budget, sample.readings)
+    expect codec.hex(bytes.encode(summary)) == sample.hex
+    expect json.encode(summary) == sample.json
+  }
+}
+
+test "a saved summary that's cut short anywhere is refused" {
+  for sample in samples {
+    saved = from_hex(sample.hex)
+    for size in 0..saved.size { expect bytes.try_decode<Summary>(saved[..size]) is none }
+    for size in 0..sample.json.size { expect json.try_decode<Summary>(sample.json[..size]) is none }
+  }
+}
+
+test "a saved summary with anything after it is refused" {
+  for sample in samples {
+    for extra in ["00", "ff", sample.hex] {
+      expect bytes.try_decode<Summary>(from_hex(sample.hex + extra)) is none
+    }
+  }
+}
+
+// Reads a summary, given the start, end, low and high of each segment. It's spelled out by hand in
+// both formats, which have to agree. A number from 0 to 23 is written as that one byte.
+fn is_readable(budget: u8, rows: [(u8, u8, u8, u8)]) -> Bool {
   segments = rows.map(((start, end, low, high)) => {
     "\{\"start\":{start},\"end\":{end},\"low\":{low},\"high\":{high}}"
   })
 
-  json.try_decode<Summary>("\{\"budget\":{budget},\"segments\":[{segments.join(",")}]}") is not none
+  from_json = json.try_decode<Summary>("\{\"budget\":{budget},\"segments\":[{segments.join(",")}]}")
+
+  var saved = from_hex("82ee813299")  // A record of `segments` and `budget`
+  if rows.is_empty() {
+    saved.push(0x60)
+  } else {
+    saved.push(0xa0 + u8(rows.size))
+    saved.extend(from_hex("04241fd025f4612084"))  // Rows of `end`, `low`, `start` and `high`
+    for (start, end, low, high) in rows { saved.extend([end, low, start, high]) }
+  }
+
+  saved.push(budget)
+  expect bytes.try_decode<Summary>(saved) == from_json
+  from_json is not none
 }
 
 test "a saved summary that breaks a rule is refused" {
   expect is_readable(2, [(0, 2, 1, 5), (2, 3, 7, 7)])
-  expect not is_readable(0, [])
+  expect is_readable(1, []) and not is_readable(0, [])
+  expect not is_readable(2, [(2, 3, 7, 7), (0, 2, 1, 5)])  // Out of order
   expect not is_readable(1, [(0, 2, 1, 5), (2, 3, 7, 7)])  // Over budget
   expect not is_readable(2, [(0, 2, 1, 5), (3, 4, 7, 7)])  // A gap
   expect not is_readable(2, [(0, 2, 1, 5), (1, 3, 7, 7)])  // An overlap
