@@ -18,5 +18,6 @@ SPEC.md leaves these open. Each has the answer that the package gives today.
 
 ## Other rules
 - A reading that repeats the last one still starts a new segment.
+- A saved summary's budget can't be raised by editing it once anything has been merged. It's refused, since it would break rule 2.
 - The newest segment can be merged as soon as it arrives.
 - Where two neighboring segments each reach both sides of a level, a crossing at their shared edge belongs to the older one's `within`.

@@ -76,4 +76,4 @@ The laws about a whole series are in proved.stet.
 ## What's only tested or checked at run time
 - It's tested that a saved summary reads back and carries on as before.
 - It's tested, on every series of five readings from 0 to 3, that no narrower answer than `crossings` gives would be true of every series that fits the segments.
-- A summary that's read is checked, and refused if it's over budget or has a gap, an overlap or an impossible segment. That can't detect damage that leaves a possible summary, such as a changed high.
+- A summary that's read is checked, and refused if it's over budget, has merged segments while its budget has room, or has a gap, an overlap or an impossible segment. There's no checksum, so other damage, such as a changed high, isn't detected.

@@ -22,6 +22,7 @@ pub type Budget = Int where it >= 1
 pub type Summary { pub readonly budget: Budget, pub readonly segments: List<Segment> }
   claim @segments.size <= @budget, "has more segments than its budget"
   claim is_unbroken(@segments), "has segments that don't follow one another from position 0"
+  claim @segments.size == @budget or is_unmerged(@segments), "has merged segments and spare room"
 
 // A summary has to outlast the device's restarts. One that's read is tested against the claims.
 pub Summary is Bytes, Json
@@ -95,6 +96,11 @@ pub spec fn is_unbroken(segments: [Segment]) -> Bool {
   every i, each in segments {
     each.start == if i == 0 { 0 } else { segments[i - 1].end }
   }
+}
+
+// Each segment holds just one reading.
+pub spec fn is_unmerged(segments: [Segment]) -> Bool {
+  every each in segments { each.end - each.start == 1 }
 }
 
 // The spread of the pair at `at` and `at + 1`: the furthest that either's high is above either's

@@ -359,13 +359,41 @@ fn is_readable(budget: u8, rows: [(u8, u8, u8, u8)]) -> Bool {
 
 test "a saved summary that breaks a rule is refused" {
   expect is_readable(2, [(0, 2, 1, 5), (2, 3, 7, 7)])
+  expect is_readable(3, [(0, 1, 1, 1), (1, 2, 7, 7)]) and is_readable(1, [(0, 2, 1, 5)])
   expect is_readable(1, []) and not is_readable(0, [])
   expect not is_readable(2, [(2, 3, 7, 7), (0, 2, 1, 5)])  // Out of order
   expect not is_readable(1, [(0, 2, 1, 5), (2, 3, 7, 7)])  // Over budget
+  expect not is_readable(3, [(0, 2, 1, 5), (2, 3, 7, 7)])  // Merged while there was room
   expect not is_readable(2, [(0, 2, 1, 5), (3, 4, 7, 7)])  // A gap
   expect not is_readable(2, [(0, 2, 1, 5), (1, 3, 7, 7)])  // An overlap
-  expect not is_readable(2, [(1, 2, 5, 5)])                // No position 0
-  expect not is_readable(2, [(0, 0, 5, 5)])                // No readings
-  expect not is_readable(2, [(0, 2, 5, 1)])                // A low above the high
-  expect not is_readable(2, [(0, 1, 1, 5)])                // One reading with two values
+  expect not is_readable(1, [(1, 2, 5, 5)])                // No position 0
+  expect not is_readable(1, [(0, 0, 5, 5)])                // No readings
+  expect not is_readable(1, [(0, 2, 5, 1)])                // A low above the high
+  expect not is_readable(1, [(0, 1, 1, 5)])                // One reading with two values
+}
+
+test "with any one byte changed, a saved summary is refused or still keeps the rules" {
+  var accepted = 0
+  for sample in samples {
+    saved = from_hex(sample.hex)
+    for at in 0..saved.size {
+      for byte in 0..256 {
+        var damaged = copy saved
+        damaged[at] = u8(byte)
+        summary = bytes.try_decode<Summary>(damaged) else continue
+        if damaged != saved { accepted += 1 }
+
+        var position = 0
+        for each in summary.segments {
+          expect position == each.start < each.end and each.low <= each.high
+          position = each.end
+        }
+
+        expect summary.segments.size == min(summary.budget, position)
+      }
+    }
+  }
+
+  // There's no checksum, so damage that leaves a possible summary gets through.
+  expect accepted > 0
 }
