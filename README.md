@@ -69,11 +69,15 @@ For every budget and every series:
 - `crossings` leaves no crossing out. Each place that it gives has at least one, each rise and fall has the right direction, and the places are in order and don't overlap.
 - Where one segment is wholly below the level and the next is wholly above it, or the other way around, `crossings` gives an exact `:rise` or `:fall`. Each `:within` comes from one segment that has readings on both sides, and reaches no further than that segment's edges.
 - Suppose again that every step is larger than the noise, and that the budget has a segment for each plateau. Then a step from a plateau that's wholly on one side of the level to one that's wholly on the other is an exact `:rise` or `:fall`. A `:within` covers at most one plateau and its edges, and only one that has readings on both sides.
+- Any summary that's written as bytes or JSON reads back equal, so it carries on as before.
 - No call panics, given a valid budget.
 
-The laws about a whole series are in proved.stet.
+The laws about a whole series are in proved.stet. In them, the noise is one number for the whole series, so it's at least the spread of the noisiest plateau.
+
+**Where the proofs stop.** Outside the conditions above, nothing is promised about which steps survive, and "Choosing a budget" has an example. The laws about readings are for a summary that was built from those readings, and not for one whose saved form was changed. The proofs assume that memory doesn't run out, and that Stet's own bytes and json modules keep their claims. The times under "Cost" were measured, and nothing checks them.
 
 ## What's only tested or checked at run time
-- It's tested that a saved summary reads back and carries on as before.
+- The round trip is proved within one version. That the saved form stays the same between versions is tested, against fixed bytes and JSON that the first version wrote. It's also tested that those are refused if they're cut short, and that the bytes are refused if anything follows them.
 - It's tested, on every series of five readings from 0 to 3, that no narrower answer than `crossings` gives would be true of every series that fits the segments.
 - A summary that's read is checked, and refused if it's over budget, has merged segments while its budget has room, or has a gap, an overlap or an impossible segment. There's no checksum, so other damage, such as a changed high, isn't detected.
+- A budget below 1, or an impossible `Segment` that you build yourself, is caught at run time, by a panic.

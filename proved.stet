@@ -1,5 +1,7 @@
 // Laws about a whole series. A summary forgets its readings, so each law is a function that keeps
 // them at hand as it adds them. Users of the package can't import this file.
+import bytes
+import json
 import ./plateaus { Budget, Crossing, Segment, Summary, combined_spread, crossing_at, is_unbroken }
 
 // The segment's low and high are the least and the greatest of the readings in its span.
@@ -46,6 +48,12 @@ pub proof fn level_is_close(segment: Segment, reading: Int) {
   claim segment.level() - segment.error_bound()
     <= reading
     <= segment.level() + segment.error_bound()
+}
+
+// A summary that's saved is never refused or changed when it's read back.
+pub proof fn reads_back(summary: Summary) {
+  claim bytes.try_decode<Summary>(bytes.encode(summary)) == summary
+  claim json.try_decode<Summary>(json.encode(summary)) == summary
 }
 
 // Reading `at` is on plateau number `plateau[at]`. There are at most `most` plateaus, one after

@@ -6,7 +6,11 @@ pub data Segment { start: Int, end: Int, low: Int, high: Int }
   where 0 <= start < end and low <= high and (end - start > 1 or low == high)
 
 // The number of readings in the segment.
-pub fn Segment.size(self) -> Int { @end - @start }
+pub fn Segment.size(self) -> Int {
+  claim @start + result == @end
+
+  @end - @start
+}
 
 // The distance from low to high, which may be too large for an Int.
 pub fn Segment.spread(self) -> u64 {
