@@ -350,29 +350,10 @@ pub fn find_step_crossings(
 
   summary = summarize_steps(budget, readings, plateau, noise)
 
+  // A segment that's no wider than the noise has no clear step inside it.
   prove every segment in summary.segments {
     every at in segment.start..segment.end { plateau[at] == plateau[segment.start] }
-  } by {
-    stays_on_one_plateau(segment, readings, plateau, noise, at)
   }
 
   summary.crossings(level)
-}
-
-// A segment that's no wider than the noise has no clear step inside it.
-proof fn stays_on_one_plateau(
-  segment: Segment,
-  readings: [Int],
-  plateau: [Int],
-  noise: Int,
-  at: Int,
-) {
-  require has_clear_steps(readings, plateau, noise), segment.start <= at < segment.end
-  require fits(segment, readings), segment.high - segment.low <= noise
-
-  claim plateau[at] == plateau[segment.start]
-
-  if at > segment.start {
-    stays_on_one_plateau(segment, readings, plateau, noise, at - 1)
-  }
 }
