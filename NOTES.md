@@ -15,6 +15,8 @@ SPEC.md leaves these open. Each has the answer that the package gives today.
 4. Every merge joins the neighbors with the smallest combined spread, and the oldest such pair if there's a tie.
 5. Every step keeps its exact position, as long as the budget has a segment for each plateau, and every step is larger than the noise of the noisiest plateau. A step is the distance between the two readings where plateaus meet, and a plateau's noise is the distance from its least reading to its greatest. With two segments for each plateau, less one, each step that's larger than that noise keeps its position, however small the others are.
 6. When I ask where the series crossed a level, no crossing is left out, and each place that I'm given has one.
+7. Where the segments show a crossing's position and direction, I'm given both. Otherwise the place is no wider than one segment and its edges.
+8. A summary that this version or an earlier one saved reads back as it was.
 
 ## Other rules
 - A reading that repeats the last one still starts a new segment.
