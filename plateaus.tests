@@ -2,6 +2,7 @@ import bytes
 import codec
 import json
 import random
+import sim
 
 fn summary_of(budget: Budget, readings: [Int]) -> Summary {
   var summary = Summary.new(budget)
@@ -396,4 +397,10 @@ test "with any one byte changed, a saved summary is refused or still keeps the r
 
   // There's no checksum, so damage that leaves a possible summary gets through.
   expect accepted > 0
+}
+
+test "a full summary of fifty segments takes no more memory after a restart" {
+  saved = bytes.encode(summary_of(50, List.filled_by(1000, at => at)))
+  var restored = bytes.try_decode<Summary>(saved) else panic("it should read back")
+  expect sim.bytes_allocated(() => restored.add(0)) == 0
 }
