@@ -404,3 +404,54 @@ test "a full summary of fifty segments takes no more memory after a restart" {
   var restored = bytes.try_decode<Summary>(saved) else panic("it should read back")
   expect sim.bytes_allocated(() => restored.add(0)) == 0
 }
+
+const segment_bytes = 4 * 8
+
+// A list that has any room may be given room for this many items.
+const least_room = 4
+
+// Where a summary came from, which decides how much spare room it has.
+type Origin = built | copied | read_from_bytes | read_from_json
+
+fn summary_from(origin: Origin, budget: Budget, readings: [Int]) -> Summary {
+  built = summary_of(budget, readings)
+  match origin {
+    :built => built
+    :copied => copy built
+    :read_from_bytes => bytes.try_decode<Summary>(bytes.encode(built)) else panic("it should read")
+    :read_from_json => json.decode<Summary>(json.encode(built))
+  }
+}
+
+fn bytes_to_add(edit summary: Summary, readings: [Int]) -> Int {
+  sim.bytes_allocated(() => {
+    for reading in readings { summary.add(reading) }
+  })
+}
+
+test "a summary that has reached its budget never asks for more memory" (later: List<Int>) {
+  for origin in Origin.all {
+    for budget in 1..=70 {
+      var summary = summary_from(origin, budget, List.filled_by(budget, at => at))
+      expect bytes_to_add(edit summary, later) == 0
+    }
+  }
+}
+
+test "a summary only asks for the memory of the segments that its budget still has room for" {
+  origin = each(Origin.all)
+  for budget in 1..=70 {
+    readings = List.filled_by(budget + 2, at => at)
+    for held in 0..budget {
+      var summary = summary_from(origin, budget, readings[..held])
+      room = max(budget, least_room) - held
+      expect bytes_to_add(edit summary, readings[held..]) <= room * segment_bytes
+    }
+  }
+}
+
+test "a huge budget only takes memory as the readings arrive" {
+  var summary = Summary.new(Int.max_value())
+  taken = bytes_to_add(edit summary, List.filled(1000, 0))
+  expect 1000 * segment_bytes <= taken <= 2000 * segment_bytes
+}
