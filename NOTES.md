@@ -17,6 +17,7 @@ SPEC.md leaves these open. Each has the answer that the package gives today.
 6. When I ask where the series crossed a level, no crossing is left out, and each place that I'm given has one.
 7. Where the segments show a crossing's position and direction, I'm given both. Otherwise the place is no wider than one segment and its edges.
 8. A summary that this version or an earlier one saved reads back as it was.
+9. Adding readings never takes memory for more segments than the budget, or four if that's more, and takes none once the budget is reached, even after a restart.
 
 ## Other rules
 - A reading that repeats the last one still starts a new segment.

@@ -56,7 +56,9 @@ A step that's no larger than that noise may be lost, even between two quiet plat
 
 If some steps may be that small, allow two segments for each plateau, less one. Then no segment is wider than the noise, and each step that's larger than the noise keeps its position, whatever the others are.
 
-**Cost.** A segment is four Ints, and memory doesn't grow once the budget is reached. `add` briefly holds one segment over the budget, and looks at every pair. On our machine it took about 55 ns with a budget of 50, over 100 million readings, and 1 µs with a budget of 1,000.
+**Cost.** A segment is four Ints. `add` takes memory as readings arrive, for no more segments than the budget (or four, if that's more), and takes none once the budget is reached. Reading a summary from JSON can leave it with room for up to twice its segments, so save it as bytes where memory is tight.
+
+`add` looks at every pair. On our machine it took about 55 ns with a budget of 50, over 100 million readings, and 1 µs with a budget of 1,000.
 
 ## What's proved
 For every budget and every series:
@@ -77,6 +79,7 @@ The laws about a whole series are in proved.stet. In them, the noise is one numb
 **Where the proofs stop.** Outside the conditions above, nothing is promised about which steps survive, and "Choosing a budget" has an example. The laws about readings are for a summary that was built from those readings, and not for one whose saved form was changed. The proofs assume that memory doesn't run out, and that Stet's own bytes and json modules keep their claims. The times under "Cost" were measured, and nothing checks them.
 
 ## What's only tested or checked at run time
+- The limits on the memory that `add` takes are tested in native code, for budgets up to 70, on summaries that were built, copied or read back.
 - The round trip is proved within one version. That the saved form stays the same between versions is tested, against fixed bytes and JSON that the first version wrote. It's also tested that those are refused if they're cut short, and that the bytes are refused if anything follows them.
 - It's tested, on every series of five readings from 0 to 3, that no narrower answer than `crossings` gives would be true of every series that fits the segments.
 - A summary that's read is checked, and refused if it's over budget, has merged segments while its budget has room, or has a gap, an overlap or an impossible segment. There's no checksum, so other damage, such as a changed high, isn't detected.

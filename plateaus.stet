@@ -64,26 +64,42 @@ pub fn Summary.add(edit self, reading: Int) fails Full {
 
   start = @count()
   end = start.checked_add(1) else fail Full {}
-  @segments.push(Segment { start, end, low: reading, high: reading })
-  if @segments.size > @budget {
-    at = tightest_pair(@segments)
+  newest = Segment { start, end, low: reading, high: reading }
+  if @segments.size < @budget {
+    // A list that's left to itself doubles, which could take it far past the budget.
+    capacity = min(1 << @segments.size.bit_width(), @budget)
+    @segments.reserve_exact(capacity - @segments.size)
+    @segments.push(newest)
+    return
+  }
+
+  // The merge comes before the push, so that the list never needs room for an extra segment.
+  at = tightest_pair(@segments, newest)
+  if at == @segments.size - 1 {
+    @segments[at] = joined(@segments[at], newest)
+  } else {
     @segments[at] = joined(@segments[at], @segments[at + 1])
     _ = @segments.remove(at + 1)
+    @segments.push(newest)
   }
 }
 
-// Finds the neighbors to merge, and returns the index of the older one.
-fn tightest_pair(segments: [Segment]) -> Int {
-  proved require segments.size >= 2 and is_unbroken(segments)
+// Finds the neighbors to merge, with `newest` as the last segment, and returns the index of the
+// older one.
+fn tightest_pair(segments: [Segment], newest: Segment) -> Int {
+  spec arrived = segments + [newest]
 
-  claim 0 <= result < segments.size - 1 and is_tightest(segments, result)
+  proved require segments.size >= 1 and is_unbroken(arrived)
 
-  var best = 0, least = joined(segments[0], segments[1]).spread()
-  for at in 1..segments.size - 1 {
-    invariant 0 <= best < at and least == combined_spread(segments, best)
+  claim 0 <= result < segments.size and is_tightest(arrived, result)
+
+  last = segments.size - 1
+  var best = last, least = joined(segments[last], newest).spread()
+  for at in reverse 0..last {
+    invariant at <= best <= last and least == combined_spread(arrived, best)
 
     spread = joined(segments[at], segments[at + 1]).spread()
-    if spread < least { (best, least) = (at, spread) }
+    if spread <= least { (best, least) = (at, spread) }
   }
 
   best
