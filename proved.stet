@@ -357,3 +357,24 @@ pub fn find_step_crossings(
 
   summary.crossings(level)
 }
+
+// A law says nothing if no series meets its conditions, and a test's call isn't checked against a
+// `proved require`. So these calls are here, each with a series that only just meets them.
+
+// The steps go both ways and are one more than the noise, and a plateau touches the level.
+pub fn barely_clear_steps() -> List<Crossing> {
+  (readings, plateau) = ([-2, 0, -2, 1, 3, 0], [0, 0, 0, 1, 1, 2])
+  holds(proof_only(is_below(readings, plateau, 0, 1) and is_above(readings, plateau, 1, 1)))
+  find_step_crossings(budget: 3, readings, plateau, noise: 2, level: 1)
+}
+
+// Both steps are within the noise, and a budget of 4 isn't enough, as plateaus.tests shows.
+pub fn barely_enough_room() -> Summary {
+  (readings, plateau) = ([0, 20, 30, 50, 30, 20, 0], [0, 0, 1, 1, 1, 2, 2])
+  summarize_with_spare_room(budget: 5, readings, plateau, most: 3, noise: 20)
+}
+
+// Its caller has to prove the fact. Unlike a `prove` step, the call isn't pruned.
+fn holds(fact: ProofOnly<Bool>) {
+  proved require fact
+}

@@ -1,4 +1,4 @@
-// A law says nothing if no series meets its conditions, so here is one that does.
+// The laws on examples. Only proved.stet can show that a series meets a law's conditions.
 test "three noisy plateaus keep their steps in a budget of three" {
   readings = [10, 12, 11, 10, 15, 30, 32, 31]
   summary = summarize_steps(3, readings, [0, 0, 0, 0, 1, 2, 2, 2], 2)
@@ -18,4 +18,9 @@ test "clear steps cross a level exactly, unless it's inside a plateau's noise" {
   expect find_step_crossings(3, readings, plateau, 2, 30) == [:rise(3), :fall(6)]
   expect find_step_crossings(3, readings, plateau, 2, 31) == [:within(3, 6)]
   expect find_step_crossings(3, readings, plateau, 2, 16) == [:rise(3), :within(6, 7)]
+}
+
+test "the series that only just meet the laws' conditions get what the laws promise" {
+  expect barely_clear_steps() == [:rise(3), :fall(5)]
+  expect barely_enough_room().segments.all(segment => segment.spread() <= 20)
 }
