@@ -72,7 +72,7 @@ For every budget and every series:
 - Where one segment is wholly below the level and the next is wholly above it, or the other way around, `crossings` gives an exact `:rise` or `:fall`. Each `:within` comes from one segment that has readings on both sides, and reaches no further than that segment's edges.
 - Suppose again that every step is larger than the noise, and that the budget has a segment for each plateau. Then a step from a plateau that's wholly on one side of the level to one that's wholly on the other is an exact `:rise` or `:fall`. A `:within` covers at most one plateau and its edges, and only one that has readings on both sides.
 - Any summary that's written as bytes or JSON reads back equal, so it carries on as before.
-- No call panics, given a valid budget.
+- No call panics, given a valid budget, and `add` and `crossings` always finish.
 
 The laws about a whole series are in proved.stet. In them, the noise is one number for the whole series, so it's at least the spread of the noisiest plateau.
 

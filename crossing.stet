@@ -35,6 +35,7 @@ type Side = below | above | both
 // Lists every place where the series may have crossed the level, from the oldest to the newest.
 // The places don't overlap, each has at least one crossing, and there are none anywhere else.
 pub fn Summary.crossings(self, level: Int) -> List<Crossing> {
+  claim terminates
   claim every i in 1..result.size { result[i - 1].last() < result[i].first() }
   claim are_reports(result, @segments, level)
 

@@ -47,6 +47,7 @@ pub fn Summary.count(self) -> Int { @segments.last()?.end else 0 }
 pub fn Summary.add(edit self, reading: Int) fails Full {
   spec position = (old self).count()
 
+  claim terminates
   claim fails == (position == Int.max_value())
   claim if fails { identical(self, old self) } else { @count() == position + 1 }
   claim @budget == old @budget
