@@ -455,3 +455,13 @@ test "a huge budget only takes memory as the readings arrive" {
   taken = bytes_to_add(edit summary, List.filled(1000, 0))
   expect 1000 * segment_bytes <= taken <= 2000 * segment_bytes
 }
+
+// Each request may copy every segment, so one for each reading would make filling it quadratic.
+test "a summary that's filling only asks for memory each time that it doubles" {
+  var summary = Summary.new(1000), requests = 0
+  for reading in 0..1000 {
+    if bytes_to_add(edit summary, [reading]) > 0 { requests += 1 }
+  }
+
+  expect requests <= 1 + summary.budget.bit_width()
+}
