@@ -7,6 +7,10 @@ SPEC.md leaves these open. Each has the answer that the package gives today.
 - **What is a segment's level?** The middle of its low and high, rounded down, since that gives the smallest error bound. It isn't the mean.
 - **Is a span a time?** No. It counts readings, from 0.
 - **Does touching a level cross it?** A reading that equals the level counts as above it. So 4, 5, 4 crosses 5 twice, and 6, 5, 6 never does.
+- **May spikes or noise cost a real step its position?** Yes, since SPEC.md's merge rule only looks at spread. With a budget of 50, a lasting step of 100 survives 24 one-reading spikes to 1,000, and is lost at the 25th. Rule 5 says when a step is safe. The alternative is a merge rule that also weighs how long a segment is.
+- **Should a saved summary have a checksum?** It has none, so a flipped bit can change a low or a high, and with it the crossings, and still be read. In one summary of three segments, 25 of the 240 possible flips were read. The alternative is a new saved form with a checksum, which earlier versions couldn't read.
+- **Should the budget be changeable later?** It isn't, so a device that gets more room has to start a new summary. The alternative is a call that resizes one, and rule 2 would then have to allow merged segments beside spare room.
+- **Should a refused JSON summary say which rule it broke?** It does, by the messages on Summary's claims. But Stet can't compare saved types that have such messages. So after a change to Segment's or Summary's rules, this package and programs that save a summary may have to vouch for all their saved types, with `stet accept saved:same`. The alternative is to drop the messages, which takes that same step once, and is best done along with such a change.
 
 ## Rules that must always hold
 1. Every reading is in exactly one segment, and the segments are in order.

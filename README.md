@@ -48,7 +48,7 @@ A reading is any Int, so that spreads and ties are exact. Give fractions in a sm
 
 **Crossings.** The series crosses a level at a position if that reading and the one before it are on different sides. A reading that equals the level counts as above it. `:rise(at)` and `:fall(at)` are exact. `:within(first, last)` comes from a segment with readings on both sides, and means one or more crossings at positions from `first` to `last`, including both. Every kind has `first()` and `last()`.
 
-**Saving.** To outlast a restart, write a summary with `bytes.encode(summary)`, and read it with `bytes.try_decode<Summary>(saved)`. The json module works too.
+**Saving.** To outlast a restart, write a summary with `bytes.encode(summary)`, and read it with `bytes.try_decode<Summary>(saved)`. The json module works too. Neither form has a checksum, so add your own if the storage could damage it.
 
 **Choosing a budget.** Allow a segment for each plateau. A spike in the middle of one makes it three. That keeps every step's exact position if *every* step is larger than the noise, which is the spread of the noisiest plateau anywhere in the series. A step is measured between the two readings where the plateaus meet.
 
