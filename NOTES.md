@@ -1,16 +1,7 @@
 # Notes
 
 ## Open questions
-SPEC.md leaves these open. Each has the answer that the package gives today.
-
-- **Are readings whole numbers?** Yes, any Int. With floats, rounding would decide the ties: 0.3 - 0.2 is less than 0.2 - 0.1. A caller scales a fraction to a unit such as a hundredth of a degree.
-- **What is a segment's level?** The middle of its low and high, rounded down, since that gives the smallest error bound. It isn't the mean.
-- **Is a span a time?** No. It counts readings, from 0.
-- **Does touching a level cross it?** A reading that equals the level counts as above it. So 4, 5, 4 crosses 5 twice, and 6, 5, 6 never does.
-- **May spikes or noise cost a real step its position?** Yes, since SPEC.md's merge rule only looks at spread. With a budget of 50, a lasting step of 100 survives 24 one-reading spikes to 1,000, and is lost at the 25th. Rule 5 says when a step is safe. The alternative is a merge rule that also weighs how long a segment is.
-- **Should a saved summary have a checksum?** It has none, so a flipped bit can change a low or a high, and with it the crossings, and still be read. In one summary of three segments, 25 of the 240 possible flips were read. The alternative is a new saved form with a checksum, which earlier versions couldn't read.
-- **Should the budget be changeable later?** It isn't, so a device that gets more room has to start a new summary. The alternative is a call that resizes one, and rule 2 would then have to allow merged segments beside spare room.
-- **Should a refused JSON summary say which rule it broke?** It does, by the messages on Summary's claims. But Stet can't compare saved types that have such messages. So after a change to Segment's or Summary's rules, this package and programs that save a summary may have to vouch for all their saved types, with `stet accept saved:same`. The alternative is to drop the messages, which takes that same step once, and is best done along with such a change.
+None.
 
 ## Rules that must always hold
 1. Every reading is in exactly one segment, and the segments are in order.
@@ -20,11 +11,18 @@ SPEC.md leaves these open. Each has the answer that the package gives today.
 5. Every step keeps its exact position, as long as the budget has a segment for each plateau, and every step is larger than the noise of the noisiest plateau. A step is the distance between the two readings where plateaus meet, and a plateau's noise is the distance from its least reading to its greatest. With two segments for each plateau, less one, each step that's larger than that noise keeps its position, however small the others are.
 6. When I ask where the series crossed a level, no crossing is left out, and each place that I'm given has one.
 7. Where the segments show a crossing's position and direction, I'm given both. Otherwise the place is no wider than one segment and its edges.
-8. A summary that this version or an earlier one saved reads back as it was.
+8. A summary that this version or an earlier one saved reads back as it was, by the same call, and takes more readings. An earlier version saved no totals, so a segment from it has one only if that's settled: it has two readings, or its low equals its high.
 9. Adding readings never takes memory for more segments than the budget, or four if that's more, and takes none once the budget is reached, even after a restart.
+10. A segment's total, where it's known, is exactly the sum of its readings. It's always known unless some of them came from an earlier version's save.
+11. Whatever I ask about a stretch, the true answer is within the bounds that I'm given.
+12. No narrower bounds would be true of every series that fits the segments. A series fits if each segment's readings, in any order, have its low as their least, its high as their greatest, and its total if that's known. The mean's bounds are whole numbers: the total's, divided by the length and rounded outward.
 
 ## Other rules
 - A reading that repeats the last one still starts a new segment.
 - A saved summary's budget can't be raised by editing it once anything has been merged. It's refused, since it would break rule 2.
 - The newest segment can be merged as soon as it arrives.
 - Where two neighboring segments each reach both sides of a level, a crossing at their shared edge belongs to the older one's `within`.
+- Totals play no part in choosing a merge, and nor do lengths, so spikes may cost a lasting step its position. With a budget of 50, a step of 100 survives 24 one-reading spikes to 1,000, and is lost at the 25th.
+- A summary's budget is fixed when it's made.
+- A refused save needn't say which rule it broke.
+- A saved segment that has no total is taken for an earlier version's, even if others beside it have theirs.
