@@ -20,9 +20,9 @@ pub type Budget = Int where it >= 1
 
 // All the readings so far, as segments from the oldest to the newest.
 pub type Summary { pub readonly budget: Budget, pub readonly segments: List<Segment> }
-  claim @segments.size <= @budget, "has more segments than its budget"
-  claim is_unbroken(@segments), "has segments that don't follow one another from position 0"
-  claim @segments.size == @budget or is_unmerged(@segments), "has merged segments and spare room"
+  claim @segments.size <= @budget
+  claim is_unbroken(@segments)
+  claim @segments.size == @budget or is_unmerged(@segments)
 
 // A summary has to outlast the device's restarts. One that's read is tested against the claims.
 pub Summary is Bytes, Json
