@@ -9,7 +9,7 @@ must not panic
 
 import bytes { Bytes }
 import json { Json }
-import ./segment { joined }
+import ./segment { joined, joined_spread }
 
 part crossing
 
@@ -52,8 +52,15 @@ pub fn Summary.add(edit self, reading: Int) fails Full {
   claim if fails { identical(self, old self) } else { @count() == position + 1 }
   claim @budget == old @budget
   claim if succeeds {
-    arrived =
-      old @segments + [Segment { start: position, end: position + 1, low: reading, high: reading }]
+    arrived = old @segments + [
+      Segment {
+        start: position,
+        end: position + 1,
+        low: reading,
+        high: reading,
+        recorded_total: reading,
+      },
+    ]
     if arrived.size <= @budget {
       @segments == arrived
     } else {
@@ -65,7 +72,7 @@ pub fn Summary.add(edit self, reading: Int) fails Full {
 
   start = @count()
   end = start.checked_add(1) else fail Full {}
-  newest = Segment { start, end, low: reading, high: reading }
+  newest = Segment { start, end, low: reading, high: reading, recorded_total: reading }
   if @segments.size < @budget {
     // A list that's left to itself doubles, which could take it far past the budget.
     capacity = min(1 << @segments.size.bit_width(), @budget)
@@ -95,11 +102,11 @@ fn tightest_pair(segments: [Segment], newest: Segment) -> Int {
   claim 0 <= result < segments.size and is_tightest(arrived, result)
 
   last = segments.size - 1
-  var best = last, least = joined(segments[last], newest).spread()
+  var best = last, least = joined_spread(segments[last], newest)
   for at in reverse 0..last {
     invariant at <= best <= last and least == combined_spread(arrived, best)
 
-    spread = joined(segments[at], segments[at + 1]).spread()
+    spread = joined_spread(segments[at], segments[at + 1])
     if spread <= least { (best, least) = (at, spread) }
   }
 
@@ -153,4 +160,9 @@ pub spec fn is_merge(before: [Segment], at: Int, after: [Segment]) -> Bool {
     and after[at].end == before[at + 1].end
     and after[at].low == min(before[at].low, before[at + 1].low)
     and after[at].high == max(before[at].high, before[at + 1].high)
+    and if before[at].total() is some(older) and before[at + 1].total() is some(newer) {
+      after[at].total() is some(total) and total == older + newer
+    } else {
+      after[at].total() is none
+    }
 }

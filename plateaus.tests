@@ -56,11 +56,12 @@ test "spreads that are too large for an Int are compared exactly" {
 }
 
 test "a summary with no position left refuses a reading, and stays as it was" {
-  almost_full = Segment { start: 0, end: Int.max_value() - 1, low: 0, high: 0 }
+  almost_full = Segment { start: 0, end: Int.max_value() - 1, low: 0, high: 0, recorded_total: 0 }
   var summary = Summary { budget: 1, segments: [almost_full] }
   summary.add(1)
   expect summary.add(2) fails Full {}
-  expect summary.segments == [Segment { start: 0, end: Int.max_value(), low: 0, high: 1 }]
+  expect summary.segments
+    == [Segment { start: 0, end: Int.max_value(), low: 0, high: 1, recorded_total: 1 }]
 }
 
 test "a one-reading spike survives long quiet stretches on both sides" {
@@ -92,6 +93,25 @@ test "with one segment less than the spare room needs, a segment can be wider th
   expect summary_of(5, readings).segments.all(each => each.spread() <= 20)
 }
 
+const three_plateaus: List<Int> = [20, 22, 21, 20, 80, 82, 81, 19, 21]
+
+fn totals(summary: Summary) -> List<i128?> { summary.segments.map(each => each.total()) }
+
+test "each segment keeps the total of its readings" {
+  expect shown(3, three_plateaus) == "0..4:20/22 4..7:80/82 7..9:19/21"
+  expect totals(summary_of(3, three_plateaus)) == [83, 243, 40]
+  expect totals(summary_of(1, [0, 0, 0, 100, 0, 0, 0, 0, 0, 20])) == [120]
+  expect totals(summary_of(1, [-3, -2])) == [-5]
+}
+
+test "a total that's too large for an Int is exact, and is saved" {
+  var summary = summary_of(1, List.filled(3, Int.max_value()))
+  expect totals(summary) == [27670116110564327421]
+  summary.add(Int.min_value())
+  expect totals(summary) == [18446744073709551613]
+  expect read_back(summary, each(Form.all)) == summary
+}
+
 // A slow model, written from SPEC.md, that keeps every reading in its group.
 fn model_groups(budget: Int, readings: [Int]) -> List<List<Int>> {
   var groups = List<List<Int>>()
@@ -118,7 +138,15 @@ fn expect_same_as_model(budget: Budget, readings: [Int]) {
   for group in model_groups(budget, readings) {
     ordered = group.sorted()
     end = start + group.size
-    expected.push(Segment { start, end, low: ordered[0], high: ordered[group.size - 1] })
+    total = group.sum(reading => i128(reading))
+    expected.push(Segment {
+      start,
+      end,
+      low: ordered[0],
+      high: ordered[group.size - 1],
+      recorded_total: total,
+    })
+
     start = end
   }
 
@@ -265,6 +293,15 @@ test "a position is in a `within` only if series that fit the same segments disa
   }
 }
 
+type Form = as_bytes | as_json
+
+fn read_back(summary: Summary, form: Form) -> Summary {
+  match form {
+    :as_bytes => bytes.try_decode<Summary>(bytes.encode(summary)) else panic("it should read back")
+    :as_json => json.decode<Summary>(json.encode(summary))
+  }
+}
+
 test "a summary that's saved and read back carries on as if it hadn't been" (
   budget: SmallBudget,
   before: List<Int>,
@@ -277,11 +314,11 @@ test "a summary that's saved and read back carries on as if it hadn't been" (
   expect restored == summary_of(budget, before + after)
 }
 
-// What the first version wrote for these readings. Devices may hold such bytes, so never change
-// them to make a test pass.
+// What some version wrote for these readings. Devices may hold such bytes, so never change them to
+// make a test pass.
 data Sample { budget: Budget, readings: List<Int>, hex: Text, json: Text }
 
-const samples: List<Sample> = [
+const samples_without_totals: List<Sample> = [
   Sample { budget: 3, readings: [], hex: "82ee8132996003", json: `{"budget":3,"segments":[]}` },
   Sample {
     budget: 3,
@@ -301,21 +338,111 @@ const samples: List<Sample> = [
   },
 ]
 
+const samples_with_totals: List<Sample> = [
+  Sample { budget: 3, readings: [], hex: "82ee8132996003", json: `{"budget":3,"segments":[]}` },
+  Sample {
+    budget: 3,
+    readings: three_plateaus,
+    hex: "82ee813299a305241fc224d025f46120840418531400160718f3185004185209182813071503",
+    json: `{"budget":3,"segments":[{"start":0,"end":4,"low":20,"high":22,"recorded_total":"83"},`
+      + `{"start":4,"end":7,"low":80,"high":82,"recorded_total":"243"},`
+      + `{"start":7,"end":9,"low":19,"high":21,"recorded_total":"40"}]}`,
+  },
+  Sample {
+    budget: 1,
+    readings: [Int.min_value(), -1, 0],
+    hex: "82ee813299a105241fc224d025f46120840362201fffffffffffffff7f3fffffffffffffff7f000001",
+    json: `{"budget":1,"segments":[{"start":0,"end":3,"low":-9223372036854775808,"high":0,`
+      + `"recorded_total":"-9223372036854775809"}]}`,
+  },
+]
+
+const samples: List<Sample> = samples_without_totals + samples_with_totals
+
 fn from_hex(hex: Str) -> List<u8> { codec.from_hex(hex) else panic("it should be hex") }
 
+fn without_totals(summary: Summary) -> Summary {
+  segments = summary.segments.map(each => Segment { ..each, recorded_total: none })
+  Summary { budget: summary.budget, segments }
+}
+
 test "what the first version saved still reads back" {
-  for sample in samples {
-    expected = summary_of(sample.budget, sample.readings)
+  for sample in samples_without_totals {
+    expected = without_totals(summary_of(sample.budget, sample.readings))
     expect bytes.try_decode<Summary>(from_hex(sample.hex)) == expected
     expect json.try_decode<Summary>(sample.json) == expected
   }
 }
 
-test "a summary is written as the first version wrote it, so that one can still read it" {
-  for sample in samples {
+test "a summary is written with its totals, and reads back with them" {
+  for sample in samples_with_totals {
     summary = summary_of(sample.budget, sample.readings)
     expect codec.hex(bytes.encode(summary)) == sample.hex
     expect json.encode(summary) == sample.json
+    expect bytes.try_decode<Summary>(from_hex(sample.hex)) == summary
+    expect json.try_decode<Summary>(sample.json) == summary
+  }
+}
+
+// Reads what the first version saved for `three_plateaus`.
+fn old_three_plateaus(form: Form) -> Summary {
+  hex = "82ee813299a304241fd025f4612084041400160718500418520913071503"
+  text = `{"budget":3,"segments":[{"start":0,"end":4,"low":20,"high":22},`
+    + `{"start":4,"end":7,"low":80,"high":82},{"start":7,"end":9,"low":19,"high":21}]}`
+  match form {
+    :as_bytes => bytes.try_decode<Summary>(from_hex(hex)) else panic("it should read")
+    :as_json => json.decode<Summary>(text)
+  }
+}
+
+test "an old save has only the totals that are settled, and unknown ones stay unknown" {
+  var summary = old_three_plateaus(each(Form.all))
+  expect totals(summary) == [none, none, 40]
+  summary.add(20)
+  summary.add(500)
+  restored = read_back(summary, each(Form.all))
+  expect restored.segments.map(segment => segment.end) == [7, 10, 11]
+  expect totals(restored) == [none, 60, 500]
+}
+
+test "an old save takes more readings, and merges as it would have with its totals" (
+  budget: SmallBudget,
+  before: List<Int>,
+  after: List<Int>,
+) {
+  var summary = without_totals(summary_of(budget, before))
+  unsettled = summary.segments.filter(each => each.size() > 2 and each.low < each.high)
+  for reading in after { summary.add(reading) }
+
+  complete = summary_of(budget, before + after)
+  expect without_totals(summary) == without_totals(complete)
+  for i, segment in complete.segments {
+    is_unknown = unsettled.any(each => segment.start <= each.start < segment.end)
+    expect summary.segments[i].total() == if is_unknown { none } else { segment.total() }
+  }
+}
+
+test "a saved total is refused if no readings could give it" {
+  sample = samples_with_totals[1]
+  for total in 81..=87 {
+    // The first segment's total is the only 83 in either form.
+    saved = from_hex(sample.hex).replace([83], [u8(total)])
+    summary = json.try_decode<Summary>(sample.json.replace("83", "{total}"))
+    expect bytes.try_decode<Summary>(saved) == summary
+    if 82 <= total <= 86 {
+      expect summary is some(accepted) and totals(accepted) == [total, 243, 40]
+    } else {
+      expect summary is none
+    }
+  }
+}
+
+test "a saved total is refused if it isn't the one that's settled, however large it is" {
+  (end, high, settled) = each((1, 5, 5), (2, 8, 13), (4, 5, 20))
+  for total in [i128.min_value(), settled - 1, settled, settled + 1, i128.max_value()] {
+    fields = "\"start\":0,\"end\":{end},\"low\":5,\"high\":{high},\"recorded_total\":\"{total}\""
+    summary = json.try_decode<Summary>(`{"budget":1,"segments":[{` + fields + "}]}")
+    expect (summary is not none) == (total == settled)
   }
 }
 
@@ -387,6 +514,11 @@ test "with any one byte changed, a saved summary is refused or still keeps the r
         var position = 0
         for each in summary.segments {
           expect position == each.start < each.end and each.low <= each.high
+          if each.total() is some(total) {
+            others = i128(each.size() - 1)
+            expect each.high + others * each.low <= total <= each.low + others * each.high
+          }
+
           position = each.end
         }
 
@@ -405,7 +537,8 @@ test "a full summary of fifty segments takes no more memory after a restart" {
   expect sim.bytes_allocated(() => restored.add(0)) == 0
 }
 
-const segment_bytes = 4 * 8
+// Four Ints, and an optional i128.
+const segment_bytes = 4 * 8 + 24
 
 // A list that has any room may be given room for this many items.
 const least_room = 4
@@ -418,8 +551,8 @@ fn summary_from(origin: Origin, budget: Budget, readings: [Int]) -> Summary {
   match origin {
     :built => built
     :copied => copy built
-    :read_from_bytes => bytes.try_decode<Summary>(bytes.encode(built)) else panic("it should read")
-    :read_from_json => json.decode<Summary>(json.encode(built))
+    :read_from_bytes => read_back(built, :as_bytes)
+    :read_from_json => read_back(built, :as_json)
   }
 }
 

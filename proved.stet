@@ -12,15 +12,24 @@ spec fn fits(segment: Segment, readings: [Int]) -> Bool {
     and (any at in segment.start..segment.end { readings[at] == segment.high })
 }
 
+// The segment's total is known, and is the sum of the readings in its span.
+spec fn has_exact_total(segment: Segment, readings: [Int]) -> Bool {
+  segment.end <= readings.size
+    and segment.total() is some(total)
+    and total == readings[segment.start..segment.end].sum()
+}
+
 // Any series is described truthfully, and uses as much of the budget as it can.
 pub fn summarize(budget: Budget, readings: [Int]) -> Summary {
   claim succeeds and result.count() == readings.size
   claim succeeds and result.segments.size == min(budget, readings.size)
   claim succeeds and every segment in result.segments { fits(segment, readings) }
+  claim succeeds and every segment in result.segments { has_exact_total(segment, readings) }
 
   var summary = Summary.new(budget)
   for at, reading in readings {
     invariant summary.budget == budget and summary.count() == at
+    invariant every segment in summary.segments { has_exact_total(segment, readings) }
 
     // A new segment fits its one reading, and merging two that fit makes one that fits.
     invariant every segment in summary.segments { fits(segment, readings) }
@@ -101,8 +110,8 @@ pub fn summarize_steps(budget: Budget, readings: [Int], plateau: [Int], noise: I
     // pair that's merged is no wider than that one.
     invariant every segment in summary.segments { segment.high - segment.low <= noise }
 
-    spec arrived =
-      summary.segments + [Segment { start: at, end: at + 1, low: reading, high: reading }]
+    spec arrived = summary.segments
+      + [Segment { start: at, end: at + 1, low: reading, high: reading, recorded_total: reading }]
     prove if arrived.size > budget {
       any pair in 0..budget { combined_spread(arrived, pair) <= noise }
     } by {
@@ -172,8 +181,8 @@ pub fn summarize_with_spare_room(
     // One segment over budget is two for each plateau, so some pair has no step anywhere in it.
     invariant every segment in summary.segments { segment.high - segment.low <= noise }
 
-    spec arrived =
-      summary.segments + [Segment { start: at, end: at + 1, low: reading, high: reading }]
+    spec arrived = summary.segments
+      + [Segment { start: at, end: at + 1, low: reading, high: reading, recorded_total: reading }]
     prove if arrived.size > budget {
       any pair in 0..budget { combined_spread(arrived, pair) <= noise }
     } by {

@@ -2,8 +2,20 @@
 
 // The readings from position `start` up to, but not including, position `end`. The least of them
 // was `low`, and the greatest was `high`.
-pub data Segment { start: Int, end: Int, low: Int, high: Int }
-  where 0 <= start < end and low <= high and (end - start > 1 or low == high)
+pub data Segment {
+  start: Int,
+  end: Int,
+  low: Int,
+  high: Int,
+  // Earlier versions didn't save this. Use `total()`, which can often do without it.
+  recorded_total: i128? = none,
+}
+  where 0 <= start < end
+    and low <= high
+    and (end - start > 1 or low == high)
+    and if recorded_total is some(total) {
+      high + (end - start - 1) * low <= total <= low + (end - start - 1) * high
+    }
 
 // The number of readings in the segment.
 pub fn Segment.size(self) -> Int {
@@ -33,6 +45,16 @@ pub fn Segment.error_bound(self) -> u64 {
   @spread() - @spread() / 2
 }
 
+// The sum of the segment's readings, or none if it's unknown. It can only be unknown if some of
+// them came from an earlier version's save.
+pub fn Segment.total(self) -> i128? {
+  claim (result is none) == (@recorded_total is none and @size() > 2 and @low < @high)
+
+  if @recorded_total is some(total) { return total }
+  if @low == @high { return i128(@low) * @size() }
+  if @size() == 2 { i128(@low) + @high } else { none }
+}
+
 // The segment that holds this one's readings, and those of the one that follows it.
 pub fn joined(older: Segment, newer: Segment) -> Segment {
   require older.end == newer.start
@@ -42,5 +64,15 @@ pub fn joined(older: Segment, newer: Segment) -> Segment {
     end: newer.end,
     low: min(older.low, newer.low),
     high: max(older.high, newer.high),
+    recorded_total: if older.total() is some(a) and newer.total() is some(b) {
+      a + b
+    } else {
+      none
+    },
   }
+}
+
+// The spread that joining these two would give, without the cost of working out their total.
+pub fn joined_spread(older: Segment, newer: Segment) -> u64 {
+  u64(i128(max(older.high, newer.high)) - i128(min(older.low, newer.low)))
 }

@@ -20,3 +20,18 @@ test "a segment can reach from the least Int to the greatest" {
   expect segment.spread() == 0xffff_ffff_ffff_ffff
   expect segment.level() == -1 and segment.error_bound() == 0x8000_0000_0000_0000
 }
+
+test "a total that wasn't recorded is known only for two readings, or for equal ones" {
+  expect between(7, 7).total() == 35 and between(7, 8).total() is none
+  expect Segment { start: 3, end: 4, low: 7, high: 7 }.total() == 7
+  expect Segment { start: 3, end: 5, low: 7, high: 9 }.total() == 16
+  expect Segment { start: 3, end: 6, low: 7, high: 8 }.total() is none
+}
+
+test "joining an unknown total to a known one, on either side, gives an unknown total" {
+  before = Segment { start: 2, end: 3, low: 7, high: 7, recorded_total: 7 }
+  after = Segment { ..before, start: 8, end: 9 }
+  expect joined(before, between(7, 8)).total() is none
+  expect joined(between(7, 8), after).total() is none
+  expect joined(joined(before, between(8, 8)), after).total() == 54
+}
