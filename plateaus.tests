@@ -104,11 +104,21 @@ test "each segment keeps the total of its readings" {
   expect totals(summary_of(1, [-3, -2])) == [-5]
 }
 
+fn means(summary: Summary) -> List<Int?> { summary.segments.map(each => each.mean()) }
+
+test "a segment's mean comes from its total, and may be far from its level" {
+  expect means(summary_of(3, three_plateaus)) == [21, 81, 20]
+  spiky = summary_of(1, [0, 0, 0, 100, 0, 0, 0, 0, 0, 20]).segments[0]
+  expect spiky.mean() == 12 and spiky.level() == 50
+  pair = summary_of(1, [-3, -2]).segments[0]
+  expect pair.mean() == -2 and pair.level() == -3
+}
+
 test "a total that's too large for an Int is exact, and is saved" {
   var summary = summary_of(1, List.filled(3, Int.max_value()))
-  expect totals(summary) == [27670116110564327421]
+  expect totals(summary) == [27670116110564327421] and means(summary) == [9223372036854775807]
   summary.add(Int.min_value())
-  expect totals(summary) == [18446744073709551613]
+  expect totals(summary) == [18446744073709551613] and means(summary) == [4611686018427387903]
   expect read_back(summary, each(Form.all)) == summary
 }
 
@@ -397,7 +407,7 @@ fn old_three_plateaus(form: Form) -> Summary {
 
 test "an old save has only the totals that are settled, and unknown ones stay unknown" {
   var summary = old_three_plateaus(each(Form.all))
-  expect totals(summary) == [none, none, 40]
+  expect totals(summary) == [none, none, 40] and means(summary) == [none, none, 20]
   summary.add(20)
   summary.add(500)
   restored = read_back(summary, each(Form.all))

@@ -55,6 +55,18 @@ pub fn Segment.total(self) -> i128? {
   if @size() == 2 { i128(@low) + @high } else { none }
 }
 
+// The mean of the segment's readings to the nearest whole number, with a half going to the greater
+// one. It's none if the total is unknown.
+pub fn Segment.mean(self) -> Int? {
+  claim (result is none) == (@total() is none)
+  claim if result is some(mean) and @total() is some(sum) {
+    -@size() < 2 * (mean * @size() - sum) <= @size() and @low <= mean <= @high
+  }
+
+  total = try @total()
+  Int((total + @size() / 2).floor_div(@size()))
+}
+
 // The segment that holds this one's readings, and those of the one that follows it.
 pub fn joined(older: Segment, newer: Segment) -> Segment {
   require older.end == newer.start

@@ -35,3 +35,14 @@ test "joining an unknown total to a known one, on either side, gives an unknown 
   expect joined(between(7, 8), after).total() is none
   expect joined(joined(before, between(8, 8)), after).total() == 54
 }
+
+test "the mean is the nearest whole number, and a half goes up, on both sides of zero" {
+  (total, mean) = each((-7, -2), (-6, -1), (-5, -1), (-2, 0), (1, 0), (2, 1), (5, 1), (6, 2))
+  expect Segment { start: 0, end: 4, low: -9, high: 9, recorded_total: total }.mean() == mean
+}
+
+test "the longest segments of the largest readings have a total and a mean" {
+  reading = each(Int.min_value(), Int.max_value())
+  segment = Segment { start: 0, end: Int.max_value(), low: reading, high: reading }
+  expect segment.total() == i128(reading) * Int.max_value() and segment.mean() == reading
+}
