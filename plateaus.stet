@@ -9,9 +9,10 @@ must not panic
 
 import bytes { Bytes }
 import json { Json }
+import ./distances { Distances }
 import ./segment { joined, joined_spread }
 
-part crossing
+part crossing, stretch
 
 pub type Segment = segment.Segment
 
