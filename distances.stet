@@ -2,6 +2,8 @@
 // gives a stretch's upper bounds, and measuring down from the high gives its lower ones.
 import ./segment { Segment }
 
+part proofs/distances
+
 // There are `size` distances. The least is 0, the greatest is `spread`, and they add up to `total`.
 pub data Distances { size: Int, spread: u64, total: i128 }
   where size >= 1 and spread <= total <= (size - 1) * spread
@@ -57,4 +59,17 @@ pub fn Distances.most_reaching(self, taken: Int, distance: i128) -> i128 {
 
   // One is 0 and one is the whole spread. Each other that reaches uses up `distance` of the rest.
   min(i128(min(taken, @size - 1)), 1 + (@total - @spread) / distance)
+}
+
+// These could be the distances. Their sum may be less than `total`, as an unknown one may be.
+pub spec fn Distances.allow(self, distances: [Int]) -> Bool {
+  distances.size == @size
+    and (every each in distances { 0 <= each <= @spread })
+    and (any each in distances { each == 0 })
+    and (any each in distances { each == @spread })
+    and distances.sum() <= @total
+}
+
+pub spec fn count_reaching(values: [Int], level: Int) -> Int {
+  values.count(value => value >= level)
 }

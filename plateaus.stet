@@ -9,10 +9,12 @@ must not panic
 
 import bytes { Bytes }
 import json { Json }
-import ./distances { Distances }
+import ./distances {
+  Distances, count_reaching, least_is_what_all_reach, none_reach_more, none_total_more,
+}
 import ./segment { joined, joined_spread }
 
-part crossing, stretch
+part crossing, stretch, proofs/stretch
 
 pub type Segment = segment.Segment
 

@@ -2,7 +2,10 @@
 // them at hand as it adds them. Users of the package can't import this file.
 import bytes
 import json
-import ./plateaus { Budget, Crossing, Segment, Summary, combined_spread, crossing_at, is_unbroken }
+import ./plateaus {
+  Bounds, Budget, Crossing, Segment, Series, Summary, are_readings_of, combined_spread, crossing_at,
+  is_unbroken, series_fits,
+}
 
 // The segment's low and high are the least and the greatest of the readings in its span.
 spec fn fits(segment: Segment, readings: [Int]) -> Bool {
@@ -367,6 +370,109 @@ pub fn find_step_crossings(
   summary.crossings(level)
 }
 
+// The segment's total, if it's known, is the sum of the readings in its span.
+spec fn has_no_wrong_total(segment: Segment, readings: [Int]) -> Bool {
+  segment.total() is none or has_exact_total(segment, readings)
+}
+
+// Where a segment from an earlier version's save is given a total, it's the right one.
+pub proof fn settled_total_is_exact(segment: Segment, readings: [Int]) {
+  require fits(segment, readings), segment.recorded_total is none
+
+  claim has_no_wrong_total(segment, readings)
+
+  sum_bounds(readings[segment.start..segment.end], each => each, segment.low, segment.high)
+}
+
+// Any version saved a summary of the first readings, and this one adds the rest. No total is wrong,
+// and one is unknown only if its segment has taken in one that was unknown in the save.
+pub fn resume(saved: Summary, readings: [Int]) -> Summary {
+  proved require every segment in saved.segments { was_saved_from(segment, readings) }
+
+  claim succeeds and result.count() == readings.size
+  claim succeeds and every segment in result.segments {
+    fits(segment, readings) and has_no_wrong_total(segment, readings)
+  }
+
+  claim succeeds and every segment in result.segments {
+    segment.total() is not none or includes_unknown(segment, saved)
+  }
+
+  prove every segment in saved.segments { has_no_wrong_total(segment, readings) } by {
+    if segment.recorded_total is none { settled_total_is_exact(segment, readings) }
+  }
+
+  var summary = copy saved
+  for at in saved.count()..readings.size {
+    invariant summary.count() == at
+    invariant every segment in summary.segments { fits(segment, readings) }
+    invariant every segment in summary.segments { has_no_wrong_total(segment, readings) }
+    invariant every segment in summary.segments {
+      segment.total() is not none or includes_unknown(segment, saved)
+    }
+
+    summary.add(readings[at])
+  }
+
+  summary
+}
+
+// The segment describes these readings, with their total or, from an earlier version, without it.
+spec fn was_saved_from(segment: Segment, readings: [Int]) -> Bool {
+  fits(segment, readings) and (segment.recorded_total is none or has_exact_total(segment, readings))
+}
+
+spec fn includes_unknown(segment: Segment, saved: Summary) -> Bool {
+  any each in saved.segments {
+    each.total() is none and segment.start <= each.start and each.end <= segment.end
+  }
+}
+
+// Whatever is asked about a stretch, the true answer is within the bounds. The conditions are what
+// `summarize` and `resume` claim of their results.
+pub proof fn truth_is_within_bounds(
+  summary: Summary,
+  readings: [Int],
+  start: Int,
+  end: Int,
+  level: Int,
+) {
+  require summary.count() == readings.size, 0 <= start < end <= readings.size
+  require every segment in summary.segments {
+    fits(segment, readings) and has_no_wrong_total(segment, readings)
+  }
+
+  spec asked = readings[start..end]
+
+  claim asked.min() is some(least) and is_within(least, summary.stretch(start, end).least())
+  claim asked.max() is some(greatest)
+    and is_within(greatest, summary.stretch(start, end).greatest())
+  claim is_within(
+    asked.count(reading => reading >= level),
+    summary.stretch(start, end).count_above(level),
+  )
+  claim {
+    total = summary.stretch(start, end).total()
+    total.at_least <= asked.sum() <= total.at_most
+  }
+
+  claim {
+    mean = summary.stretch(start, end).mean()
+    mean.at_least * (end - start) <= asked.sum() <= mean.at_most * (end - start)
+  }
+
+  prove every segment in summary.segments {
+    are_readings_of(segment, readings[segment.start..segment.end])
+  }
+
+  series = Series { readings }
+  prove series_fits(summary.segments, series.readings)
+}
+
+spec fn is_within(answer: Int, bounds: Bounds<Int>) -> Bool {
+  bounds.at_least <= answer <= bounds.at_most
+}
+
 // A law says nothing if no series meets its conditions, and a test's call isn't checked against a
 // `proved require`. So these calls are here, each with a series that only just meets them.
 
@@ -381,6 +487,18 @@ pub fn barely_clear_steps() -> List<Crossing> {
 pub fn barely_enough_room() -> Summary {
   (readings, plateau) = ([0, 20, 30, 50, 30, 20, 0], [0, 0, 1, 1, 1, 2, 2])
   summarize_with_spare_room(budget: 5, readings, plateau, most: 3, noise: 20)
+}
+
+// A summary can be resumed and then asked about, and an earlier version's segment would do too.
+pub fn resumed_midway() -> Summary {
+  readings = [0, 9, 2, 4]
+  holds(proof_only(was_saved_from(Segment { start: 0, end: 3, low: 0, high: 9 }, readings)))
+  summary = resume(summarize(1, readings[..3]), readings)
+
+  // This call only shows that the law's conditions are met.
+  proof truth_is_within_bounds(summary, readings, start: 0, end: 4, level: 3)
+
+  summary
 }
 
 // Its caller has to prove the fact. Unlike a `prove` step, the call isn't pruned.

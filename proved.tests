@@ -23,4 +23,5 @@ test "clear steps cross a level exactly, unless it's inside a plateau's noise" {
 test "the series that only just meet the laws' conditions get what the laws promise" {
   expect barely_clear_steps() == [:rise(3), :fall(5)]
   expect barely_enough_room().segments.all(segment => segment.spread() <= 20)
+  expect resumed_midway().segments[0].total() == 15
 }

@@ -7,7 +7,7 @@ pub data Bounds<T> { at_least: T, at_most: T }
 // The readings from position `start` up to, but not including, position `end`. It borrows its
 // summary's segments.
 pub type Stretch { segments: [Segment], start: Int, end: Int }
-  claim is_unbroken(@segments) and 0 <= @start < @end <= (@segments.last()?.end else 0)
+  claim is_unbroken(@segments) and 0 <= @start < @end <= end_of(@segments)
 
 // The stretch was empty, ran backward, started below 0 or ended past the count of readings.
 pub data InvalidStretch { start: Int, end: Int, count: Int }
@@ -22,19 +22,37 @@ InvalidStretch is Shown {
 // segments.
 pub fn Summary.stretch(self, start: Int, end: Int) -> Stretch fails InvalidStretch {
   claim succeeds == (0 <= start < end <= @count())
+  claim if succeeds {
+    result.segments == @segments and result.start == start and result.end == end
+  }
 
   if not (0 <= start < end <= @count()) { fail InvalidStretch { start, end, count: @count() } }
   Stretch { segments: @segments, start, end }
 }
 
-pub fn Stretch.least(self) -> Bounds<Int> { as_ints(@bounds(:least)) }
+pub fn Stretch.least(self) -> Bounds<Int> {
+  claim @has_bounds(:least, result.at_least, result.at_most)
 
-pub fn Stretch.greatest(self) -> Bounds<Int> { as_ints(@bounds(:greatest)) }
+  as_ints(@bounds(:least))
+}
 
-pub fn Stretch.total(self) -> Bounds<i128> { @bounds(:total) }
+pub fn Stretch.greatest(self) -> Bounds<Int> {
+  claim @has_bounds(:greatest, result.at_least, result.at_most)
+
+  as_ints(@bounds(:greatest))
+}
+
+pub fn Stretch.total(self) -> Bounds<i128> {
+  claim @has_bounds(:total, result.at_least, result.at_most)
+
+  @bounds(:total)
+}
 
 // The total's bounds, divided by the length, with the lower rounded down and the upper rounded up.
 pub fn Stretch.mean(self) -> Bounds<Int> {
+  claim 0 <= @total().at_least - result.at_least * (@end - @start) < @end - @start
+  claim 0 <= result.at_most * (@end - @start) - @total().at_most < @end - @start
+
   (total, size) = (@total(), @end - @start)
   as_ints(Bounds {
     at_least: total.at_least.floor_div(size),
@@ -44,10 +62,12 @@ pub fn Stretch.mean(self) -> Bounds<Int> {
 
 // How many of the readings were above the level. One that equals it counts as above.
 pub fn Stretch.count_above(self, level: Int) -> Bounds<Int> {
+  claim @has_bounds(:count_above(level), result.at_least, result.at_most)
+
   as_ints(@bounds(:count_above(level)))
 }
 
-fn as_ints(bounds: Bounds<i128>) -> Bounds<Int> {
+inline fn as_ints(bounds: Bounds<i128>) -> Bounds<Int> {
   Bounds { at_least: Int(bounds.at_least), at_most: Int(bounds.at_most) }
 }
 
@@ -55,16 +75,25 @@ type Question = least | greatest | total | count_above(Int)
 
 // No segment limits another's readings, so each can be at its extreme at once.
 fn Stretch.bounds(self, question: Question) -> Bounds<i128> {
+  claim terminates
+  claim @has_bounds(question, result.at_least, result.at_most)
+  claim is_in_range(result, question, @end - @start)
+
   nothing = answer_for_no_readings(question)
   var found = Bounds { at_least: nothing, at_most: nothing }
-  for each in @segments {
-    taken = min(each.end, @end) - max(each.start, @start)
-    if taken <= 0 { continue }
-    part = bounds_within(each, taken, question)
-    found = Bounds {
-      at_least: combined(question, found.at_least, part.at_least),
-      at_most: combined(question, found.at_most, part.at_most),
+  for done, next in @segments {
+    invariant are_true(self, done, question, found.at_least, found.at_most)
+    invariant is_in_range(found, question, max(min(end_of(@segments[..done]), @end) - @start, 0))
+
+    spec before = found
+    taken = min(next.end, @end) - max(next.start, @start)
+    if taken > 0 {
+      added = bounds_within(next, taken, question)
+      found.at_least = combined(question, found.at_least, added.at_least)
+      found.at_most = combined(question, found.at_most, added.at_most)
     }
+
+    proof bounds_stay_true(self, done, question, before, found)
   }
 
   found
@@ -74,6 +103,8 @@ fn Stretch.bounds(self, question: Question) -> Bounds<i128> {
 // which those are.
 fn bounds_within(whole: Segment, taken: Int, question: Question) -> Bounds<i128> {
   require 1 <= taken <= whole.size()
+
+  claim is_in_range(result, question, taken)
 
   (low, high) = (i128(whole.low), i128(whole.high))
   (up, down) = (Distances.above_low(whole), Distances.below_high(whole))
@@ -99,10 +130,87 @@ table answer_for_no_readings(question: Question) -> i128 {
 }
 
 // The answer for two runs of readings together, given the answer for each.
-fn combined(question: Question, a: i128, b: i128) -> i128 {
+inline fn combined(question: Question, a: i128, b: i128) -> i128 {
   match question {
     :least => min(a, b)
     :greatest => max(a, b)
     :total | :count_above(_) => a + b
   }
+}
+
+// The claims above are written in terms of these definitions.
+
+// Any series at all, even one that's too long for a list in memory.
+pub spec data Series { readings: List<Int> }
+
+// These readings have the segment's size, its low as their least, its high as their greatest, and
+// its total if that's known.
+pub spec fn are_readings_of(whole: Segment, readings: [Int]) -> Bool {
+  readings.size == whole.end - whole.start
+    and (every reading in readings { whole.low <= reading <= whole.high })
+    and (any reading in readings { reading == whole.low })
+    and (any reading in readings { reading == whole.high })
+    and if whole.total() is some(total) { readings.sum() == total }
+}
+
+spec fn end_of(segments: [Segment]) -> Int { segments.last()?.end else 0 }
+
+// The series fits the segments.
+pub spec fn series_fits(segments: [Segment], series: [Int]) -> Bool {
+  series.size == end_of(segments) and every each in segments {
+    each.end <= series.size and are_readings_of(each, series[each.start..each.end])
+  }
+}
+
+// The stretch's readings, as far as the series goes.
+spec fn Stretch.part_of(self, series: [Int]) -> [Int] {
+  series[min(@start, series.size)..min(@end, series.size)]
+}
+
+spec fn least_of(readings: [Int]) -> Int {
+  claim result <= Int.max_value() and every reading in readings { result <= reading }
+  claim result == Int.max_value() or any reading in readings { result == reading }
+
+  last = readings.last() else return Int.max_value()
+  min(least_of(readings[..readings.size - 1]), last)
+}
+
+spec fn greatest_of(readings: [Int]) -> Int {
+  claim result >= Int.min_value() and every reading in readings { result >= reading }
+  claim result == Int.min_value() or any reading in readings { result == reading }
+
+  last = readings.last() else return Int.min_value()
+  max(greatest_of(readings[..readings.size - 1]), last)
+}
+
+// The true answer, for someone who has the readings.
+spec fn answer(question: Question, readings: [Int]) -> Int {
+  match question {
+    :least => least_of(readings)
+    :greatest => greatest_of(readings)
+    :total => readings.sum()
+    :count_above(level) => count_reaching(readings, level)
+  }
+}
+
+// Every series that fits the first `done` segments has an answer within these bounds.
+spec fn are_true(
+  asked: Stretch,
+  done: Int,
+  question: Question,
+  at_least: Int,
+  at_most: Int,
+) -> Bool {
+  require 0 <= done <= asked.segments.size
+
+  every series: Series {
+    if series_fits(asked.segments[..done], series.readings) {
+      at_least <= answer(question, asked.part_of(series.readings)) <= at_most
+    }
+  }
+}
+
+// Every series that fits the segments has an answer within these bounds.
+spec fn Stretch.has_bounds(self, question: Question, at_least: Int, at_most: Int) -> Bool {
+  are_true(self, @segments.size, question, at_least, at_most)
 }
