@@ -10,7 +10,8 @@ must not panic
 import bytes { Bytes }
 import json { Json }
 import ./distances {
-  Distances, count_reaching, least_is_what_all_reach, none_reach_more, none_total_more,
+  Distances, count_reaching, furthest_example, least_is_what_all_reach, none_reach_more,
+  none_total_more,
 }
 import ./segment { joined, joined_spread }
 

@@ -79,10 +79,14 @@ fn Stretch.bounds(self, question: Question) -> Bounds<i128> {
   claim @has_bounds(question, result.at_least, result.at_most)
   claim is_in_range(result, question, @end - @start)
 
+  proof empty_series_is_reached(self, question)
+
   nothing = answer_for_no_readings(question)
   var found = Bounds { at_least: nothing, at_most: nothing }
   for done, next in @segments {
     invariant are_true(self, done, question, found.at_least, found.at_most)
+    invariant is_reached(self, done, question, found.at_least)
+    invariant is_reached(self, done, question, found.at_most)
     invariant is_in_range(found, question, max(min(end_of(@segments[..done]), @end) - @start, 0))
 
     spec before = found
@@ -94,6 +98,8 @@ fn Stretch.bounds(self, question: Question) -> Bounds<i128> {
     }
 
     proof bounds_stay_true(self, done, question, before, found)
+    proof bound_stays_reached(self, done, question, before, found, is_up: false)
+    proof bound_stays_reached(self, done, question, before, found, is_up: true)
   }
 
   found
@@ -210,7 +216,19 @@ spec fn are_true(
   }
 }
 
-// Every series that fits the segments has an answer within these bounds.
+// Some series that fits the first `done` segments has this answer.
+spec fn is_reached(asked: Stretch, done: Int, question: Question, bound: Int) -> Bool {
+  require 0 <= done <= asked.segments.size
+
+  any series: Series {
+    series_fits(asked.segments[..done], series.readings)
+      and answer(question, asked.part_of(series.readings)) == bound
+  }
+}
+
+// These bounds are true of every series that fits the segments, and no narrower ones are.
 spec fn Stretch.has_bounds(self, question: Question, at_least: Int, at_most: Int) -> Bool {
   are_true(self, @segments.size, question, at_least, at_most)
+    and is_reached(self, @segments.size, question, at_least)
+    and is_reached(self, @segments.size, question, at_most)
 }

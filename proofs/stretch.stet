@@ -187,3 +187,127 @@ proof fn series_extends(asked: Stretch, done: Int, older: [Int], newer: [Int]) {
     (older + newer)[each.start..each.end] == older[each.start..each.end]
   }
 }
+
+// Readings for a segment whose answer is one of its bounds: the upper one if `is_up`.
+spec fn extreme_readings(
+  whole: Segment,
+  from: Int,
+  to: Int,
+  question: Question,
+  is_up: Bool,
+) -> [Int] {
+  opaque
+
+  require 0 <= from < to <= whole.size()
+
+  claim are_readings_of(whole, result)
+  claim result.size == whole.size()
+    and if is_up {
+      answer(question, result[from..to]) >= bounds_within(whole, to - from, question).at_most
+    } else {
+      answer(question, result[from..to]) <= bounds_within(whole, to - from, question).at_least
+    }
+
+  origin = if is_up { whole.low } else { whole.high }
+  limits = if is_up { Distances.above_low(whole) } else { Distances.below_high(whole) }
+  match question {
+    :total => {
+      distances = furthest_example(limits, from, to, 0)
+      readings = readings_at(whole, distances, is_up)
+      proof total_by_distances(distances[from..to], readings[from..to], origin, is_up)
+      readings
+    }
+    :count_above(level) => {
+      distance = if is_up { level - origin } else { origin - level + 1 }
+      distances = furthest_example(limits, from, to, min(max(distance, 0), limits.spread))
+      readings = readings_at(whole, distances, is_up)
+      proof count_by_distances(distances[from..to], readings[from..to], origin, is_up, level)
+      prove count_reaching(distances[from..to], distance)
+        >= limits.most_reaching(to - from, distance)
+      readings
+    }
+    :least | :greatest => {
+      distance = limits.largest_least(to - from)
+      proof least_is_what_all_reach(limits, to - from, distance)
+      distances = furthest_example(limits, from, to, distance)
+      prove every each in distances[from..to] { each >= distance }
+      readings = readings_at(whole, distances, is_up)
+      prove readings[from..to][0] == if is_up { whole.high } else { whole.low }
+      readings
+    }
+  }
+}
+
+// The readings that are these distances above a segment's low, or else below its high.
+spec fn readings_at(whole: Segment, distances: [Int], is_up: Bool) -> [Int] {
+  opaque
+
+  require {
+    limits = if is_up { Distances.above_low(whole) } else { Distances.below_high(whole) }
+    limits.allow(distances) and distances.sum() == limits.total
+  }
+
+  claim are_readings_of(whole, result)
+  claim are_distances(distances, result, if is_up { whole.low } else { whole.high }, is_up)
+
+  origin = if is_up { whole.low } else { whole.high }
+  readings = distances.map(distance => if is_up { origin + distance } else { origin - distance })
+  proof total_by_distances(distances, readings, origin, is_up)
+  readings
+}
+
+// Each bound stays the answer for some series as each segment is taken in.
+proof fn bound_stays_reached(
+  asked: Stretch,
+  done: Int,
+  question: Question,
+  before: Bounds<i128>,
+  after: Bounds<i128>,
+  is_up: Bool,
+) {
+  require 0 <= done < asked.segments.size, is_next(asked, done, question, before, after)
+  require is_reached(asked, done, question, if is_up { before.at_most } else { before.at_least })
+
+  claim is_reached(asked, done + 1, question, if is_up { after.at_most } else { after.at_least })
+
+  (earlier, later) = if is_up {
+    (before.at_most, after.at_most)
+  } else {
+    (before.at_least, after.at_least)
+  }
+
+  next = asked.segments[done]
+  (from, to) = (max(asked.start, next.start) - next.start, min(asked.end, next.end) - next.start)
+
+  // If the stretch has none of this segment, any readings that fit it will do.
+  newer = if from < to {
+    extreme_readings(next, from, to, question, is_up)
+  } else {
+    extreme_readings(next, 0, 1, question, is_up)
+  }
+
+  prove every older: Series {
+    if series_fits(asked.segments[..done], older.readings)
+        and answer(question, asked.part_of(older.readings)) == earlier {
+      is_reached(asked, done + 1, question, later)
+    }
+  } by {
+    series = Series { readings: older.readings + newer }
+    series_extends(asked, done, older.readings, newer)
+    if from < to {
+      bound_is_true(next, newer, from, to, question, is_up)
+      answers_combine(question, asked.part_of(older.readings), newer[from..to])
+    }
+
+    prove series_fits(asked.segments[..done + 1], series.readings)
+    prove answer(question, asked.part_of(series.readings)) == later
+  }
+}
+
+proof fn empty_series_is_reached(asked: Stretch, question: Question) {
+  claim is_reached(asked, 0, question, answer_for_no_readings(question))
+
+  empty = Series { readings: [] }
+  prove series_fits(asked.segments[..0], empty.readings)
+  prove answer(question, asked.part_of(empty.readings)) == answer_for_no_readings(question)
+}
