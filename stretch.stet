@@ -79,14 +79,13 @@ fn Stretch.bounds(self, question: Question) -> Bounds<i128> {
   claim @has_bounds(question, result.at_least, result.at_most)
   claim is_in_range(result, question, @end - @start)
 
-  proof empty_series_is_reached(self, question)
-
   nothing = answer_for_no_readings(question)
   var found = Bounds { at_least: nothing, at_most: nothing }
   for done, next in @segments {
+    // So far the bounds are true, and each is the answer for some series.
     invariant are_true(self, done, question, found.at_least, found.at_most)
-    invariant is_reached(self, done, question, found.at_least)
-    invariant is_reached(self, done, question, found.at_most)
+      and is_reached(self, done, question, found.at_least)
+      and is_reached(self, done, question, found.at_most)
     invariant is_in_range(found, question, max(min(end_of(@segments[..done]), @end) - @start, 0))
 
     spec before = found

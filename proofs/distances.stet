@@ -23,14 +23,10 @@ internal proof fn none_reach_more(
 
   claim count_reaching(distances[from..to], distance) <= limits.most_reaching(to - from, distance)
 
+  // Set aside one that's the whole spread, and the others have only the rest of the total.
   if 0 < distance <= limits.spread
       and distances.find_where(each => each == limits.spread) is some(furthest) {
-    reaching = count_reaching(distances, distance)
-    prove count_reaching(distances[from..to], distance) <= reaching
-    prove reaching < limits.size
     reaching_uses_up_total(distances.without(furthest), distance)
-    prove (reaching - 1) * distance <= limits.total - limits.spread
-    quotient_bound(limits.total - limits.spread, distance, reaching - 1)
   }
 }
 
@@ -38,8 +34,6 @@ internal proof fn none_total_more(limits: Distances, distances: [Int], from: Int
   require limits.allow(distances), 0 <= from < to <= limits.size
 
   claim distances[from..to].sum() <= limits.largest_total(to - from)
-
-  sum_bounds(distances[from..to], each => each, 0, limits.spread)
 }
 
 // The least of some distances reaches a value only if all of them do.
@@ -51,7 +45,6 @@ internal proof fn least_is_what_all_reach(limits: Distances, taken: Int, distanc
 
   if distance > 0 and taken > 1 {
     quotient_bound(limits.total - limits.spread, distance, taken - 1)
-    quotient_bound(limits.total - limits.spread, taken - 1, distance)
   }
 }
 

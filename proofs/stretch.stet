@@ -74,11 +74,12 @@ proof fn bound_is_true(
   limits = if is_up { Distances.above_low(whole) } else { Distances.below_high(whole) }
   distances = readings.map(reading => if is_up { reading - origin } else { origin - reading })
   total_by_distances(distances, readings, origin, is_up)
+
+  // One distance is 0, which limits even a total that's unknown.
   if distances.find_where(each => each == 0) is some(nearest) {
     sum_bounds(distances.without(nearest), each => each, 0, limits.spread)
   }
 
-  prove limits.allow(distances)
   match question {
     :total => {
       none_total_more(limits, distances, from, to)
@@ -156,9 +157,7 @@ proof fn bounds_stay_true(
   } by {
     (older, newer) =
       (Series { readings: series.readings[..next.start] }, series.readings[next.start..])
-    prove older.readings + newer == series.readings
     series_extends(asked, done, older.readings, newer)
-    prove before.at_least <= answer(question, asked.part_of(older.readings)) <= before.at_most
     if from < to {
       bound_is_true(next, newer, from, to, question, true)
       bound_is_true(next, newer, from, to, question, false)
@@ -178,13 +177,6 @@ proof fn series_extends(asked: Stretch, done: Int, older: [Int], newer: [Int]) {
     (from, to) = (max(asked.start - older.size, 0), min(asked.end - older.size, newer.size))
     asked.part_of(older + newer)
       == if from < to { asked.part_of(older) + newer[from..to] } else { asked.part_of(older) }
-  }
-
-  next = asked.segments[done]
-  prove every i in 0..done { asked.segments[i].end <= older.size }
-  prove (older + newer)[next.start..next.end] == newer
-  prove every each in asked.segments[..done] {
-    (older + newer)[each.start..each.end] == older[each.start..each.end]
   }
 }
 
@@ -292,22 +284,13 @@ proof fn bound_stays_reached(
       is_reached(asked, done + 1, question, later)
     }
   } by {
-    series = Series { readings: older.readings + newer }
     series_extends(asked, done, older.readings, newer)
     if from < to {
       bound_is_true(next, newer, from, to, question, is_up)
       answers_combine(question, asked.part_of(older.readings), newer[from..to])
     }
 
-    prove series_fits(asked.segments[..done + 1], series.readings)
-    prove answer(question, asked.part_of(series.readings)) == later
+    // The series that reached the earlier bound reaches the later one, given these readings next.
+    prove answer(question, asked.part_of(older.readings + newer)) == later
   }
-}
-
-proof fn empty_series_is_reached(asked: Stretch, question: Question) {
-  claim is_reached(asked, 0, question, answer_for_no_readings(question))
-
-  empty = Series { readings: [] }
-  prove series_fits(asked.segments[..0], empty.readings)
-  prove answer(question, asked.part_of(empty.readings)) == answer_for_no_readings(question)
 }
