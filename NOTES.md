@@ -25,4 +25,5 @@ None.
 - Totals play no part in choosing a merge, and nor do lengths, so spikes may cost a lasting step its position. With a budget of 50, a step of 100 survives 24 one-reading spikes to 1,000, and is lost at the 25th.
 - A summary's budget is fixed when it's made.
 - A refused save needn't say which rule it broke.
+- `==` compares segments as they're saved. One from an earlier version's save has no recorded total, so it doesn't equal one that's built from the same readings, even if `total()` gives the same for both.
 - A saved segment that has no total is taken for an earlier version's, even if others beside it have theirs.

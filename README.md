@@ -1,5 +1,5 @@
 # plateaus
-A Stet package that describes an endless series of readings as a fixed number of flat segments. Each reading starts a new segment. When that exceeds the budget, the two neighbors with the smallest combined spread are merged, and a tie goes to the oldest pair. Quiet years shrink to one entry, and steps that stand out from the noise keep their positions, if the budget has room for them.
+A Stet package that describes an endless series of readings as a fixed number of flat segments. Each reading starts a new segment. When that exceeds the budget, the two neighbors with the smallest combined spread are merged, and a tie goes to the oldest pair. Quiet years shrink to one entry, and steps that stand out from the noise keep their positions, if the budget has room for them. You can ask for the least, the greatest, the total and the mean of any stretch of the series, and how much of it was above a level.
 
 Add it to your program with `stet add DIR local/plateaus`, where DIR is this folder.
 
@@ -21,6 +21,11 @@ fn main() {
       :within(first, last) => "crossed somewhere from {first} to {last}"
     })
   }
+
+  stretch = summary.stretch(2, 6)  // Positions 2, 3, 4 and 5
+  (mean, warm) = (stretch.mean(), stretch.count_above(81))
+  Console.print("2..6 averaged {mean.at_least} to {mean.at_most}")
+  Console.print("{warm.at_least} to {warm.at_most} of its readings were 81 or more")
 }
 ```
 ```text
@@ -29,6 +34,8 @@ fn main() {
 7..9: 20 ± 1
 rose at 4
 fell at 7
+2..6 averaged 50 to 52
+1 to 2 of its readings were 81 or more
 ```
 demo/main.stet is a longer example, which keeps ten years of a freezer's temperatures in eight segments.
 
@@ -42,13 +49,24 @@ A reading is any Int, so that spreads and ties are exact. Give fractions in a sm
 | `summary.count()` | The number of readings so far. |
 | `summary.segments` | The segments, oldest first. |
 | `summary.crossings(level)` | Every place where the series may have crossed the level, oldest first. |
+| `summary.stretch(start, end)` | The stretch from `start` up to, but not including, `end`. It fails with `InvalidStretch` if that's empty, runs backward, starts below 0 or ends past the count. |
+| `stretch.least()`, `.greatest()` | Bounds on its least and greatest readings. |
+| `stretch.total()`, `.mean()` | Bounds on its total, as i128s, and on its mean. |
+| `stretch.count_above(level)` | Bounds on how many of its readings were above the level, or equal to it. |
 | `segment.start`, `.end`, `.size()` | Its span, which includes `start` but not `end`, and the number of readings in it. |
 | `segment.low`, `.high`, `.spread()` | Its least and greatest readings, and the distance between them, as a u64. |
 | `segment.level()`, `.error_bound()` | The middle of low and high, rounded down, and the furthest that a reading is from that, as a u64. |
+| `segment.total()`, `.mean()` | The exact sum of its readings, as an i128, and their mean to the nearest whole number, with a half going to the greater one. Both are none if the total is unknown (see "Earlier saves"). |
+
+A level isn't an average. Nine readings of 0 and one of 100 have a level of 50, and a mean of 10.
+
+**Stretches.** A stretch may begin or end inside a segment. Each answer is a `Bounds`, with `at_least` and `at_most`, which are equal where the answer is known. They're the narrowest that are true of every series that *fits* the segments, which means that each segment's readings, in any order, have its low as their least, its high as their greatest, and its total. The mean's bounds are the total's, divided by the stretch's length, with the lower rounded down and the upper rounded up. A `Stretch` borrows its summary, so ask your questions before you add more readings.
 
 **Crossings.** The series crosses a level at a position if that reading and the one before it are on different sides. A reading that equals the level counts as above it. `:rise(at)` and `:fall(at)` are exact. `:within(first, last)` comes from a segment with readings on both sides, and means one or more crossings at positions from `first` to `last`, including both. Every kind has `first()` and `last()`.
 
 **Saving.** To outlast a restart, write a summary with `bytes.encode(summary)`, and read it with `bytes.try_decode<Summary>(saved)`. The json module works too. Neither form has a checksum, so add your own if the storage could damage it.
+
+**Earlier saves.** The same calls read what earlier versions saved. That has no totals, so a segment from it has one only if it holds two readings, or its low equals its high. Otherwise its total is unknown, and so is that of any segment that it's merged into. Stretches are still answered, and there any total fits. The field `recorded_total` is what's saved, and is none in all of such a save's segments, so call `total()`. Earlier versions refuse bytes that have totals, and drop the totals from JSON.
 
 **Choosing a budget.** Allow a segment for each plateau. A spike in the middle of one makes it three. That keeps every step's exact position if *every* step is larger than the noise, which is the spread of the noisiest plateau anywhere in the series. A step is measured between the two readings where the plateaus meet.
 
@@ -56,23 +74,28 @@ A step that's no larger than that noise may be lost, even between two quiet plat
 
 If some steps may be that small, allow two segments for each plateau, less one. Then no segment is wider than the noise, and each step that's larger than the noise keeps its position, whatever the others are.
 
-**Cost.** A segment is four Ints. `add` takes memory as readings arrive, for no more segments than the budget (or four, if that's more), and takes none once the budget is reached. Reading a summary from JSON can leave it with room for up to twice its segments, so save it as bytes where memory is tight.
+**Cost.** A segment is 56 bytes: four Ints and an optional i128. `add` takes memory as readings arrive, for no more segments than the budget (or four, if that's more), and takes none once the budget is reached. Reading a summary from JSON can leave it with room for up to twice its segments, so save it as bytes where memory is tight.
 
-`add` looks at every pair. On our machine it took about 55 ns with a budget of 50, over 100 million readings, and 1 µs with a budget of 1,000.
+`add` looks at every pair. On our machine it took about 55 ns with a budget of 50, over 100 million readings, and 1 µs with a budget of 1,000. A question about a stretch looks at each segment once, however many readings there are.
 
 ## What's proved
 For every budget and every series:
 - Each reading is in exactly one segment, and the segments are in order.
 - After each call there are no more segments than the budget, and nothing is merged while there's room.
 - A segment's low and high are the least and greatest of its readings, and each reading is within the error bound of the level.
+- A segment's total is known, and is exactly the sum of its readings. Its mean is rounded as above.
+- If a summary carries on from one whose segments are right but have no recorded totals, each total that it gives is still exact. One is unknown only if its segment includes one whose total wasn't settled, and a merge with an unknown total gives an unknown total.
 - Every merge joins the pair with the smallest combined spread, or the oldest such pair, and changes no other segment.
 - Suppose that the series has no more plateaus than the budget, that readings on one plateau differ by at most some noise, and that each step between plateaus is larger than that noise. Then every step starts a segment, and no segment's spread is more than the noise.
 - If the budget is at least twice the number of plateaus, less one, then the steps may be any size. No segment's spread is more than the noise, and each step that's larger than the noise starts a segment.
 - `crossings` leaves no crossing out. Each place that it gives has at least one, each rise and fall has the right direction, and the places are in order and don't overlap.
 - Where one segment is wholly below the level and the next is wholly above it, or the other way around, `crossings` gives an exact `:rise` or `:fall`. Each `:within` comes from one segment that has readings on both sides, and reaches no further than that segment's edges.
 - Suppose again that every step is larger than the noise, and that the budget has a segment for each plateau. Then a step from a plateau that's wholly on one side of the level to one that's wholly on the other is an exact `:rise` or `:fall`. A `:within` covers at most one plateau and its edges, and only one that has readings on both sides.
+- A stretch is refused exactly when it's empty, backward or outside the readings, and is never trimmed.
+- The true least, greatest, total, mean and count above a level are within the bounds that are given, even where totals are unknown.
+- Each bound on the least, the greatest, the total and the count is the true answer for some series that fits the segments, so no narrower bounds would do. The mean's are the total's, divided and rounded outward.
 - Any summary that's written as bytes or JSON reads back equal, so it carries on as before.
-- No call panics, given a valid budget, and `add` and `crossings` always finish.
+- No call panics, given a valid budget, and `add`, `crossings` and the questions about a stretch always finish.
 
 The laws about a whole series are in proved.stet. In them, the noise is one number for the whole series, so it's at least the spread of the noisiest plateau.
 
@@ -80,7 +103,7 @@ The laws about a whole series are in proved.stet. In them, the noise is one numb
 
 ## What's only tested or checked at run time
 - The limits on the memory that `add` takes are tested in native code, for budgets up to 70, on summaries that were built, copied or read back.
-- The round trip is proved within one version. That the saved form stays the same between versions is tested, against fixed bytes and JSON that the first version wrote. It's also tested that those are refused if they're cut short, and that the bytes are refused if anything follows them.
+- The round trip is proved within one version. That an earlier save reads back as the same segments, with no recorded totals, is tested against fixed bytes and JSON that the first version wrote. This version's form has fixed samples too. It's also tested that those are refused if they're cut short, and that the bytes are refused if anything follows them.
 - It's tested, on every series of five readings from 0 to 3, that no narrower answer than `crossings` gives would be true of every series that fits the segments.
-- A summary that's read is checked, and refused if it's over budget, has merged segments while its budget has room, or has a gap, an overlap or an impossible segment. There's no checksum, so other damage, such as a changed high, isn't detected.
+- A summary that's read is checked, and refused if it's over budget, has merged segments while its budget has room, or has a gap, an overlap or an impossible segment, such as one with a total that no readings could give. There's no checksum, so damage that leaves a possible summary isn't detected.
 - A budget below 1, or an impossible `Segment` that you build yourself, is caught at run time, by a panic.

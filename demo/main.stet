@@ -1,9 +1,11 @@
 // A program that uses the package. It keeps ten years of a freezer's hourly temperatures, in tenths
-// of a degree, in eight segments, and then asks when the food may have thawed.
-import plateaus { Summary }
+// of a degree, in eight segments, and then asks when the food may have thawed, and what its
+// third year was like.
+import plateaus { Bounds, Summary }
 import random
 
-const hours = 10 * 365 * 24
+const year = 365 * 24
+const hours = 10 * year
 const freezing = 0
 
 // The temperature at this hour, apart from the sensor's noise.
@@ -16,6 +18,11 @@ table temperature(hour: Int) -> Int {
   else            => -200
 }
 
+fn shown(bounds: Bounds<Int>) -> Text {
+  if bounds.at_least == bounds.at_most { return "{bounds.at_least}" }
+  "{bounds.at_least} to {bounds.at_most}"
+}
+
 fn main() {
   var summary = Summary.new(8), noise = random.new(1)
   for hour in 0..hours { summary.add(temperature(hour) + noise.below(11) - 5) }
@@ -25,6 +32,12 @@ fn main() {
     span = "{segment.start} to {segment.end - 1}"
     Console.print("  hours {span.pad_end(14)}  {segment.level()} ± {segment.error_bound()}")
   }
+
+  third_year = summary.stretch(2 * year, 3 * year)
+  Console.print("In the third year:")
+  Console.print("  warmest       {shown(third_year.greatest())}")
+  Console.print("  mean          {shown(third_year.mean())}")
+  Console.print("  hours thawed  {shown(third_year.count_above(freezing))}")
 
   for crossing in summary.crossings(freezing) {
     Console.print(match crossing {
