@@ -21,6 +21,7 @@ InvalidStretch is Shown {
 // Picks out a stretch to ask about. Each question takes time in proportion to the number of
 // segments.
 pub fn Summary.stretch(self, start: Int, end: Int) -> Stretch fails InvalidStretch {
+  claim terminates
   claim succeeds == (0 <= start < end <= @count())
   claim if succeeds {
     result.segments == @segments and result.start == start and result.end == end
@@ -31,18 +32,21 @@ pub fn Summary.stretch(self, start: Int, end: Int) -> Stretch fails InvalidStret
 }
 
 pub fn Stretch.least(self) -> Bounds<Int> {
+  claim terminates
   claim @has_bounds(:least, result.at_least, result.at_most)
 
   as_ints(@bounds(:least))
 }
 
 pub fn Stretch.greatest(self) -> Bounds<Int> {
+  claim terminates
   claim @has_bounds(:greatest, result.at_least, result.at_most)
 
   as_ints(@bounds(:greatest))
 }
 
 pub fn Stretch.total(self) -> Bounds<i128> {
+  claim terminates
   claim @has_bounds(:total, result.at_least, result.at_most)
 
   @bounds(:total)
@@ -50,6 +54,7 @@ pub fn Stretch.total(self) -> Bounds<i128> {
 
 // The total's bounds, divided by the length, with the lower rounded down and the upper rounded up.
 pub fn Stretch.mean(self) -> Bounds<Int> {
+  claim terminates
   claim 0 <= @total().at_least - result.at_least * (@end - @start) < @end - @start
   claim 0 <= result.at_most * (@end - @start) - @total().at_most < @end - @start
 
@@ -62,6 +67,7 @@ pub fn Stretch.mean(self) -> Bounds<Int> {
 
 // How many of the readings were above the level. One that equals it counts as above.
 pub fn Stretch.count_above(self, level: Int) -> Bounds<Int> {
+  claim terminates
   claim @has_bounds(:count_above(level), result.at_least, result.at_most)
 
   as_ints(@bounds(:count_above(level)))
