@@ -1,7 +1,7 @@
 # Notes
 
 ## Open questions
-None.
+- May a held reading take just one segment while the budget has room? One would describe it exactly, but it counts as that many readings, and rule 2 merges nothing while there's room. A save with such a segment is refused, by earlier versions too. So for now it's split just as single readings would be (rule 13), which loses nothing. The price is that a long one fills the budget at once, so a huge budget needs the memory for that. One segment would mean loosening rule 2, and writing saves that earlier versions refuse.
 
 ## Rules that must always hold
 1. Every reading is in exactly one segment, and the segments are in order.
@@ -16,6 +16,9 @@ None.
 10. A segment's total, where it's known, is exactly the sum of its readings. It's always known unless some of them came from an earlier version's save.
 11. Whatever I ask about a stretch, the true answer is within the bounds that I'm given.
 12. No narrower bounds would be true of every series that fits the segments. A series fits if each segment's readings, in any order, have its low as their least, its high as their greatest, and its total if that's known. The mean's bounds are whole numbers: the total's, divided by the length and rounded outward.
+13. A held reading counts in full, as that many readings: in the count, in totals, in crossings and in whatever I ask about a stretch. It leaves my summary just as adding each of them would, so a length of 0 records nothing.
+14. A call that's refused leaves my summary as it was. A held reading is refused only if its length is negative, or would take the count past 9223372036854775807.
+15. The time to record a held reading may depend on the budget, but doesn't keep growing with its length.
 
 ## Other rules
 - A reading that repeats the last one still starts a new segment.
