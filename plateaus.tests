@@ -11,10 +11,15 @@ fn summary_of(budget: Budget, readings: [Int]) -> Summary {
 }
 
 // Shows each segment as "start..end:low/high".
-fn shown(budget: Budget, readings: [Int]) -> Text {
-  segments = summary_of(budget, readings).segments
-  segments.map(each => "{each.start}..{each.end}:{each.low}/{each.high}").join(" ")
+fn spans(summary: Summary) -> Text {
+  summary.segments.map(each => "{each.start}..{each.end}:{each.low}/{each.high}").join(" ")
 }
+
+fn shown(budget: Budget, readings: [Int]) -> Text { spans(summary_of(budget, readings)) }
+
+fn between<T: Plain>(at_least: T, at_most: T) -> Bounds<T> { Bounds { at_least, at_most } }
+
+fn exactly<T: Plain>(answer: T) -> Bounds<T> { between(answer, answer) }
 
 test "a new summary is empty" {
   expect Summary.new(3).segments.is_empty() and Summary.new(3).count() == 0

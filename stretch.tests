@@ -1,9 +1,5 @@
 import sim
 
-fn between<T: Plain>(at_least: T, at_most: T) -> Bounds<T> { Bounds { at_least, at_most } }
-
-fn exactly<T: Plain>(answer: T) -> Bounds<T> { between(answer, answer) }
-
 test "a stretch of whole segments has an exact least, greatest and total" {
   summary = summary_of(3, three_plateaus)
   all = summary.stretch(0, 9)
