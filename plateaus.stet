@@ -15,7 +15,7 @@ import ./distances {
 }
 import ./segment { joined, joined_spread }
 
-part crossing, held, stretch, proofs/stretch
+part crossing, held, stretch, proofs/held, proofs/stretch
 
 pub type Segment = segment.Segment
 
