@@ -84,7 +84,7 @@ fn flat(start: Int, length: Int, reading: Int) -> Segment {
 // The claims above are written in terms of these definitions.
 
 // What a held reading means, however long this would take.
-fn Summary.add_singly(edit self, reading: Int, length: Int) fails NegativeLength | Full {
+internal fn Summary.add_singly(edit self, reading: Int, length: Int) fails NegativeLength | Full {
   claim terminates
   claim never panics
 

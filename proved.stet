@@ -3,8 +3,8 @@
 import bytes
 import json
 import ./plateaus {
-  Bounds, Budget, Crossing, Segment, Series, Summary, are_readings_of, combined_spread, crossing_at,
-  is_unbroken, series_fits,
+  Bounds, Budget, Crossing, NegativeLength, Segment, Series, Summary, are_readings_of,
+  combined_spread, crossing_at, is_unbroken, series_fits,
 }
 
 // The segment's low and high are the least and the greatest of the readings in its span.
@@ -389,6 +389,8 @@ pub proof fn settled_total_is_exact(segment: Segment, readings: [Int]) {
 pub fn resume(saved: Summary, readings: [Int]) -> Summary {
   proved require every segment in saved.segments { was_saved_from(segment, readings) }
 
+  claim terminates
+  claim never panics
   claim succeeds and result.count() == readings.size
   claim succeeds and every segment in result.segments {
     fits(segment, readings) and has_no_wrong_total(segment, readings)
@@ -426,6 +428,30 @@ spec fn includes_unknown(segment: Segment, saved: Summary) -> Bool {
   any each in saved.segments {
     each.total() is none and segment.start <= each.start and each.end <= segment.end
   }
+}
+
+// If the rest are one reading that held, it counts in full: all that `resume` claims is still true.
+pub fn resume_held(saved: Summary, readings: [Int], reading: Int) -> Summary {
+  proved require every segment in saved.segments { was_saved_from(segment, readings) }
+  proved require every at in saved.count()..readings.size { readings[at] == reading }
+
+  claim same as resume
+
+  length = readings.size - saved.count()
+  prove every done in 0..length + 1 {
+    resume.after(done).summary.count() == saved.count() + done
+      and identical(
+        resume.after(done).summary,
+        Summary.add_singly.given(saved, reading, length).after(done).self,
+      )
+  }
+
+  var summary = copy saved
+  summary.add_held(reading, length) catch NegativeLength(_) {
+    panic("the save has too many readings")
+  }
+
+  summary
 }
 
 // Whatever is asked about a stretch, the true answer is within the bounds. The conditions are what
@@ -499,6 +525,12 @@ pub fn resumed_midway() -> Summary {
   proof truth_is_within_bounds(summary, readings, start: 0, end: 4, level: 3)
 
   summary
+}
+
+// A reading can hold after others that differ from it.
+pub fn held_midway() -> Summary {
+  readings = [0, 9, 4, 4, 4]
+  resume_held(summarize(2, readings[..2]), readings, reading: 4)
 }
 
 // Its caller has to prove the fact. Unlike a `prove` step, the call isn't pruned.

@@ -24,4 +24,5 @@ test "the series that only just meet the laws' conditions get what the laws prom
   expect barely_clear_steps() == [:rise(3), :fall(5)]
   expect barely_enough_room().segments.all(segment => segment.spread() <= 20)
   expect resumed_midway().segments[0].total() == 15
+  expect held_midway().segments.map(segment => segment.total()) == [0, 21]
 }
