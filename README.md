@@ -39,6 +39,27 @@ fell at 7
 ```
 demo/main.stet is a longer example, which keeps ten years of a freezer's temperatures in eight segments.
 
+If a sensor only reports when its value changes, record each reading with how long it held. With a position for each second, positions are times, and a mean is a mean over time.
+
+```stet
+import local/plateaus { Summary }
+
+fn main() {
+  var freezer = Summary.new(3)
+  for reading in [-180, -178, -181] { freezer.add(reading) }
+  freezer.add_held(40, length: 600)  // Ten minutes
+  freezer.add_held(-180, length: 86_400)  // A day
+
+  all = freezer.stretch(0, freezer.count())
+  Console.print("{freezer.count()} seconds averaged {all.mean().at_least} to {all.mean().at_most}")
+  Console.print("it was thawing for {all.count_above(0).at_least} of them")
+}
+```
+```text
+87003 seconds averaged -179 to -178
+it was thawing for 600 of them
+```
+
 ## Using it
 A reading is any Int, so that spreads and ties are exact. Give fractions in a small unit, such as hundredths of a degree. A position counts readings from 0.
 
@@ -46,6 +67,7 @@ A reading is any Int, so that spreads and ties are exact. Give fractions in a sm
 |-|-|
 | `Summary.new(budget)` | Starts an empty summary. A budget below 1 panics, so check one from outside with `Budget.of(n)`. |
 | `summary.add(reading)` | Records the next reading. It fails with `Full` only after 2^63 - 1 readings. |
+| `summary.add_held(reading, length)` | Records a reading that held for `length` positions, which may be 0. It fails with `NegativeLength`, or with `Full` if the count would pass 2^63 - 1, and then records nothing. |
 | `summary.count()` | The number of readings so far. |
 | `summary.segments` | The segments, oldest first. |
 | `summary.crossings(level)` | Every place where the series may have crossed the level, oldest first. |
@@ -59,6 +81,8 @@ A reading is any Int, so that spreads and ties are exact. Give fractions in a sm
 | `segment.total()`, `.mean()` | The exact sum of its readings, as an i128, and their mean to the nearest whole number, with a half going to the greater one. Both are none if the total is unknown (see "Earlier saves"). |
 
 A level isn't an average. Nine readings of 0 and one of 100 have a level of 50, and a mean of 10.
+
+**Held readings.** `add_held` leaves a summary exactly as `length` calls of `add` would, so all that's said here about readings goes for held ones too, and you can mix the two. Nothing is merged while there's room, so a held reading may be spread over several flat segments, and a long one fills the budget at once. That loses nothing, since equal neighbors are the first to be merged. But choose a budget that you have the memory for, and not a huge one that's meant as no limit.
 
 **Stretches.** A stretch may begin or end inside a segment. Each answer is a `Bounds`, with `at_least` and `at_most`, which are equal where the answer is known. They're the narrowest that are true of every series that *fits* the segments, which means that each segment's readings, in any order, have its low as their least, its high as their greatest, and its total. The mean's bounds are the total's, divided by the stretch's length, with the lower rounded down and the upper rounded up. A `Stretch` borrows its summary, so ask your questions before you add more readings.
 
@@ -74,9 +98,11 @@ A step that's no larger than that noise may be lost, even between two quiet plat
 
 If some steps may be that small, allow two segments for each plateau, less one. Then no segment is wider than the noise, and each step that's larger than the noise keeps its position, whatever the others are.
 
-**Cost.** A segment is 56 bytes: four Ints and an optional i128. `add` takes memory as readings arrive, for no more segments than the budget (or four, if that's more), and takes none once the budget is reached. Reading a summary from JSON can leave it with room for up to twice its segments, so save it as bytes where memory is tight.
+**Cost.** A segment is 56 bytes: four Ints and an optional i128. `add` and `add_held` take memory as readings arrive, for no more segments than the budget (or four, if that's more), and take none once the budget is reached. Reading a summary from JSON can leave it with room for up to twice its segments, so save it as bytes where memory is tight.
 
 `add` looks at every pair. On our machine it took about 55 ns with a budget of 50, over 100 million readings, and 1 µs with a budget of 1,000. A question about a stretch looks at each segment once, however many readings there are.
+
+`add_held` adds at most a budget's worth of readings singly, and the rest at once, whatever the length. With a budget of 50, a length of a trillion usually took under 100 ns. It's slowest while many neighbors are equal, as they are in a new summary, and then its time grows with the square of the budget: about 12 µs at 50, 5 ms at 1,000, 0.4 s at 10,000 and a minute at 100,000.
 
 ## What's proved
 For every budget and every series:
@@ -94,15 +120,18 @@ For every budget and every series:
 - A stretch is refused exactly when it's empty, backward or outside the readings, and is never trimmed.
 - The true least, greatest, total, mean and count above a level are within the bounds that are given, even where totals are unknown.
 - Each bound on the least, the greatest, the total and the count is the true answer for some series that fits the segments, so no narrower bounds would do. The mean's are the total's, divided and rounded outward.
+- On any summary, a held reading gives exactly the summary that adding it that many times would. So it counts in full, in the count, in totals, in crossings and in stretches.
+- It's refused exactly when its length is negative, or would take the count past 2^63 - 1. A refused `add` or `add_held` leaves the summary as it was.
+- The work that `add_held` does has a limit that depends only on the budget, and grows with its square.
 - Any summary that's written as bytes or JSON reads back equal, so it carries on as before.
-- No call panics, given a valid budget, and `add`, `crossings` and the questions about a stretch always finish.
+- No call panics, given a valid budget, and `add`, `add_held`, `crossings` and the questions about a stretch always finish.
 
 The laws about a whole series are in proved.stet. In them, the noise is one number for the whole series, so it's at least the spread of the noisiest plateau.
 
-**Where the proofs stop.** Outside the conditions above, nothing is promised about which steps survive, and "Choosing a budget" has an example. The laws about readings are for a summary that was built from those readings, and not for one whose saved form was changed. The proofs assume that memory doesn't run out, and that Stet's own bytes and json modules keep their claims. The times under "Cost" were measured, and nothing checks them.
+**Where the proofs stop.** Outside the conditions above, nothing is promised about which steps survive, and "Choosing a budget" has an example. The laws about readings are for a summary that was built from those readings, and not for one whose saved form was changed. The proofs assume that memory doesn't run out, and that Stet's own bytes and json modules keep their claims. Work is counted by Stet's model of steps. The times under "Cost" were measured, and nothing checks them.
 
 ## What's only tested or checked at run time
-- The limits on the memory that `add` takes are tested in native code, for budgets up to 70, on summaries that were built, copied or read back.
+- The limits on the memory that `add` and `add_held` take are tested in native code, for budgets up to 70, on summaries that were built, copied or read back.
 - The round trip is proved within one version. That an earlier save reads back as the same segments, with no recorded totals, is tested against fixed bytes and JSON that the first version wrote. This version's form has fixed samples too. It's also tested that those are refused if they're cut short, and that the bytes are refused if anything follows them.
 - It's tested, on every series of five readings from 0 to 3, that no narrower answer than `crossings` gives would be true of every series that fits the segments.
 - A summary that's read is checked, and refused if it's over budget, has merged segments while its budget has room, or has a gap, an overlap or an impossible segment, such as one with a total that no readings could give. There's no checksum, so damage that leaves a possible summary isn't detected.
