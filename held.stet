@@ -64,11 +64,8 @@ fn lengthen(edit segments: [Segment], at: Int, reading: Int, length: Int) {
   claim is_lengthened(old segments, at, reading, length, segments)
 
   segments[at] = joined(segments[at], flat(segments[at].end, length, reading))
-  spec before = segments
   prove every i in at + 1..segments.size { segments[i].end <= end_of(old segments) }
   for later in at + 1..segments.size {
-    invariant every i in later..segments.size { segments[i] == before[i] }
-
     segments[later] = flat(segments[later].start + length, 1, reading)
   }
 }

@@ -161,6 +161,8 @@ proof fn bounds_stay_true(
     if from < to {
       bound_is_true(next, newer, from, to, question, true)
       bound_is_true(next, newer, from, to, question, false)
+
+      // The answer so far and this segment's give the answer for both.
       answers_combine(question, asked.part_of(older.readings), newer[from..to])
     }
   }
@@ -287,6 +289,8 @@ proof fn bound_stays_reached(
     series_extends(asked, done, older.readings, newer)
     if from < to {
       bound_is_true(next, newer, from, to, question, is_up)
+
+      // The answer so far and this segment's give the answer for both.
       answers_combine(question, asked.part_of(older.readings), newer[from..to])
     }
 
