@@ -122,13 +122,13 @@ For every budget and every series:
 - Each bound on the least, the greatest, the total and the count is the true answer for some series that fits the segments, so no narrower bounds would do. The mean's are the total's, divided and rounded outward.
 - On any summary, a held reading gives exactly the summary that adding it that many times would. So it counts in full, in the count, in totals, in crossings and in stretches.
 - It's refused exactly when its length is negative, or would take the count past 2^63 - 1. A refused `add` or `add_held` leaves the summary as it was.
-- The work that `add_held` does has a limit that depends only on the budget, and grows with its square.
+- Whatever the length, `add_held` adds no more readings singly than the budget. That the rest take no longer for a greater length is only tested, up to the longest length.
 - Any summary that's written as bytes or JSON reads back equal, so it carries on as before.
 - No call panics, given a valid budget, and `add`, `add_held`, `crossings` and the questions about a stretch always finish.
 
 The laws about a whole series are in proved.stet. In them, the noise is one number for the whole series, so it's at least the spread of the noisiest plateau.
 
-**Where the proofs stop.** Outside the conditions above, nothing is promised about which steps survive, and "Choosing a budget" has an example. The laws about readings are for a summary that was built from those readings, and not for one whose saved form was changed. The proofs assume that memory doesn't run out, and that Stet's own bytes and json modules keep their claims. Work is counted by Stet's model of steps. The times under "Cost" were measured, and nothing checks them.
+**Where the proofs stop.** Outside the conditions above, nothing is promised about which steps survive, and "Choosing a budget" has an example. The laws about readings are for a summary that was built from those readings, and not for one whose saved form was changed. The proofs assume that memory doesn't run out, and that Stet's own bytes and json modules keep their claims. The times under "Cost" were measured, and nothing checks them.
 
 ## What's only tested or checked at run time
 - The limits on the memory that `add` and `add_held` take are tested in native code, for budgets up to 70, on summaries that were built, copied or read back.

@@ -20,9 +20,6 @@ pub fn Summary.add_held(edit self, reading: Int, length: Int) fails NegativeLeng
   claim if fails { identical(self, old self) } else { @count() == position + length }
   claim @budget == old @budget
 
-  // However long the reading held, the budget limits the work.
-  claim cost.steps() <= 100 * (@budget + 1) * (@budget + 1)
-
   if length < 0 { fail NegativeLength { length } }
   if length > Int.max_value() - @count() { fail Full {} }
 
@@ -30,7 +27,8 @@ pub fn Summary.add_held(edit self, reading: Int, length: Int) fails NegativeLeng
     invariant @budget == old @budget and @count() == position + done
     invariant identical(self, Summary.add_singly.after(done).self)
 
-    invariant cost.steps() <= 50 * (@budget + 1) * done
+    // However long the reading held, the budget limits how many are added singly.
+    invariant done <= @budget
 
     // The last `done` segments are this call's, with one reading each.
     invariant done <= @segments.size

@@ -8,7 +8,6 @@ pub module
 must not panic
 
 import bytes { Bytes }
-import cost
 import json { Json }
 import ./distances {
   Distances, count_reaching, furthest_example, least_is_what_all_reach, none_reach_more,
