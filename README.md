@@ -105,30 +105,44 @@ If some steps may be that small, allow two segments for each plateau, less one. 
 `add_held` adds at most a budget's worth of readings singly, and the rest at once, whatever the length. With a budget of 50, a length of a trillion usually took under 100 ns. It's slowest while many neighbors are equal, as they are in a new summary, and then its time grows with the square of the budget: about 12 µs at 50, 5 ms at 1,000, 0.4 s at 10,000 and a minute at 100,000.
 
 ## What's proved
-For every budget and every series:
+These hold for every budget and every series.
+
+**Segments**
 - Each reading is in exactly one segment, and the segments are in order.
 - After each call there are no more segments than the budget, and nothing is merged while there's room.
 - A segment's low and high are the least and greatest of its readings, and each reading is within the error bound of the level.
-- A segment's total is known, and is exactly the sum of its readings. Its mean is rounded as above.
-- If a summary carries on from one whose segments are right but have no recorded totals, each total that it gives is still exact. One is unknown only if its segment includes one whose total wasn't settled, and a merge with an unknown total gives an unknown total.
+- A segment's total, where it's known, is exactly the sum of its readings, and its mean is the nearest whole number.
+- A total is unknown only if an earlier version's save left it so (see "Earlier saves"), or if its segment was merged with one whose total was unknown. Such a merge always gives an unknown total.
 - Every merge joins the pair with the smallest combined spread, or the oldest such pair, and changes no other segment.
-- Suppose that the series has no more plateaus than the budget, that readings on one plateau differ by at most some noise, and that each step between plateaus is larger than that noise. Then every step starts a segment, and no segment's spread is more than the noise.
-- If the budget is at least twice the number of plateaus, less one, then the steps may be any size. No segment's spread is more than the noise, and each step that's larger than the noise starts a segment.
+
+**Steps.** The *noise* is one number for the whole series: the spread of its noisiest plateau.
+- If the budget has a segment for each plateau, and every step is larger than the noise, then every step starts a segment.
+- If the budget has two segments for each plateau, less one, then each step that's larger than the noise starts a segment, however small the others are.
+- In both cases, no segment's spread is more than the noise.
+
+**Crossings**
 - `crossings` leaves no crossing out. Each place that it gives has at least one, each rise and fall has the right direction, and the places are in order and don't overlap.
 - Where one segment is wholly below the level and the next is wholly above it, or the other way around, `crossings` gives an exact `:rise` or `:fall`. Each `:within` comes from one segment that has readings on both sides, and reaches no further than that segment's edges.
-- Suppose again that every step is larger than the noise, and that the budget has a segment for each plateau. Then a step from a plateau that's wholly on one side of the level to one that's wholly on the other is an exact `:rise` or `:fall`. A `:within` covers at most one plateau and its edges, and only one that has readings on both sides.
+- If the budget has a segment for each plateau, and every step is larger than the noise, then a step between plateaus that are wholly on opposite sides of the level is an exact `:rise` or `:fall`. A `:within` then covers at most one plateau and its edges, and only a plateau that has readings on both sides.
+
+**Stretches**
 - A stretch is refused exactly when it's empty, backward or outside the readings, and is never trimmed.
 - The true least, greatest, total, mean and count above a level are within the bounds that are given, even where totals are unknown.
 - Each bound on the least, the greatest, the total and the count is the true answer for some series that fits the segments, so no narrower bounds would do. The mean's are the total's, divided and rounded outward.
+
+**Held readings**
 - On any summary, a held reading gives exactly the summary that adding it that many times would. So it counts in full, in the count, in totals, in crossings and in stretches.
-- It's refused exactly when its length is negative, or would take the count past 2^63 - 1. A refused `add` or `add_held` leaves the summary as it was.
-- Whatever the length, `add_held` adds no more readings singly than the budget. That the rest take no longer for a greater length is only tested, up to the longest length.
+- A held reading is refused exactly when its length is negative, or would take the count past 2^63 - 1.
+- Whatever the length, `add_held` adds no more readings one at a time than the budget. That doesn't make it quick if the budget is large, when it can be slower than calling `add` for each position. That it records the rest at once is only tested, up to the longest length.
+
+**Saving and failing**
 - Any summary that's written as bytes or JSON reads back equal, so it carries on as before.
+- A refused `add` or `add_held` leaves the summary as it was.
 - No call panics, given a valid budget, and `add`, `add_held`, `crossings` and the questions about a stretch always finish.
 
-The laws about a whole series are in proved.stet. In them, the noise is one number for the whole series, so it's at least the spread of the noisiest plateau.
+The laws about a whole series are in proved.stet.
 
-**Where the proofs stop.** Outside the conditions above, nothing is promised about which steps survive, and "Choosing a budget" has an example. The laws about readings are for a summary that was built from those readings, and not for one whose saved form was changed. The proofs assume that memory doesn't run out, and that Stet's own bytes and json modules keep their claims. The times under "Cost" were measured, and nothing checks them.
+**Where the proofs stop.** Outside the conditions under "Steps", nothing is promised about which steps survive, and "Choosing a budget" has an example. The rules about your readings don't cover a summary whose saved form was edited or damaged. The proofs assume that Stet's own bytes and json modules keep their claims, and that memory doesn't run out, which one long held reading can make it do if the budget is huge. No running time is proved: those under "Cost" were measured, and nothing checks them.
 
 ## What's only tested or checked at run time
 - The limits on the memory that `add` and `add_held` take are tested in native code, for budgets up to 70, on summaries that were built, copied or read back.
