@@ -96,3 +96,54 @@ total -15528539 to -15528539
 mean -179 to -178
 above 600 to 600
 END
+
+# The prover knows nothing of this one's numbers or its summary, so it can't rule out any path.
+release "makes every call, on any input" <<'END'
+must not panic
+
+import bytes
+import io
+import json
+import local/plateaus { Budget, Full, InvalidStretch, NegativeLength, Summary }
+
+fn record(edit summary: Summary, reading: Int, length: Int) {
+  summary.add(reading) catch Full(e) { Console.print("{e}") }
+  summary.add_held(reading, length) catch NegativeLength(e) { Console.print("{e}") }
+}
+
+fn ask(summary: Summary, start: Int, end: Int, level: Int) {
+  Console.print("{summary.count()} {summary.budget}")
+  for segment in summary.segments {
+    Console.print("{segment.size()} {segment.spread()} {segment.level()} {segment.error_bound()}")
+    if segment.total() is some(total) { Console.print("{total}") }
+    if segment.mean() is some(mean) { Console.print("{mean}") }
+  }
+
+  for crossing in summary.crossings(level) { Console.print("{crossing.first()} {crossing.last()}") }
+
+  stretch = summary.stretch(start, end) catch InvalidStretch(e) { return Console.print("{e}") }
+  Console.print("{stretch.least()} {stretch.greatest()} {stretch.total()} {stretch.mean()}")
+  Console.print("{stretch.count_above(level)}")
+}
+
+fn restored(saved: [u8]) -> Summary? {
+  bytes.try_decode<Summary>(saved) else json.try_decode<Summary>(saved.utf8_lossy())
+}
+
+fn main() {
+  numbers = Env.args().filter_map(arg => arg.to_int())
+  [budget, length, start, end, level, ..] = numbers else return
+  empty = Summary.new(Budget.of(budget) else return)
+  var summary = restored(io.read_stdin()) else copy empty
+  for reading in numbers { record(edit summary, reading, length) }
+  ask(summary, start, end, level)
+  Console.print("{summary == empty} {bytes.encode(summary).size} {json.encode(summary)}")
+}
+END
+
+# A method that's added to the package has to be added to that program too, on a variable that's
+# named for its type. Users can't reach Distances.
+for method in $(sed -n 's/^pub fn \([A-Za-z]*\.[a-z_0-9]*\).*/\1/p' "$package"/*.stet); do
+  case $method in Distances.*) continue ;; esac
+  grep -qiF "$method(" src/main.stet || { echo "The last program doesn't call $method."; exit 1; }
+done
