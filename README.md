@@ -145,6 +145,7 @@ The laws about a whole series are in proved.stet.
 **Where the proofs stop.** Outside the conditions under "Steps", nothing is promised about which steps survive, and "Choosing a budget" has an example. The rules about your readings don't cover a summary whose saved form was edited or damaged. The proofs assume that Stet's own bytes and json modules keep their claims, and that memory doesn't run out, which one long held reading can make it do if the budget is huge. No running time is proved: those under "Cost" were measured, and nothing checks them.
 
 ## What's only tested or checked at run time
+- A program that says `must not panic`, and gives a valid budget, can be released with no claims of its own. Its first release proves some of the package again. test/release.sh tries that from a separate project, with a program that makes every call on any input.
 - The limits on the memory that `add` and `add_held` take are tested in native code, for budgets up to 70, on summaries that were built, copied or read back.
 - The round trip is proved within one version. That an earlier save reads back as the same segments, with no recorded totals, is tested against fixed bytes and JSON that the first version wrote. This version's form has fixed samples too. It's also tested that those are refused if they're cut short, and that the bytes are refused if anything follows them.
 - It's tested, on every series of five readings from 0 to 3, that no narrower answer than `crossings` gives would be true of every series that fits the segments.

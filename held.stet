@@ -1,6 +1,10 @@
 // Records a reading that held for many positions, without visiting each of them.
 part of plateaus
 
+// A `proved require` has to use this, and not the call. If it calls ordinary code, a user's release
+// can't rely on it to rule out a panic, and test/release.sh fails.
+const max_count = Int.max_value()
+
 // A reading can't hold for fewer than 0 positions.
 pub data NegativeLength { length: Int }
 
@@ -57,7 +61,7 @@ pub fn Summary.add_held(edit self, reading: Int, length: Int) fails NegativeLeng
 // Adds `length` more of this reading to the segment at `at`, and moves the later ones along.
 fn lengthen(edit segments: [Segment], at: Int, reading: Int, length: Int) {
   proved require 0 <= at < segments.size and is_unbroken(segments)
-  proved require 1 <= length <= Int.max_value() - end_of(segments)
+  proved require 1 <= length <= max_count - end_of(segments)
 
   claim is_lengthened(old segments, at, reading, length, segments)
 
@@ -70,7 +74,7 @@ fn lengthen(edit segments: [Segment], at: Int, reading: Int, length: Int) {
 
 // The segment of `length` equal readings.
 fn flat(start: Int, length: Int, reading: Int) -> Segment {
-  proved require start >= 0 and 1 <= length <= Int.max_value() - start
+  proved require start >= 0 and 1 <= length <= max_count - start
 
   total = i128(reading) * length
   Segment { start, end: start + length, low: reading, high: reading, recorded_total: total }

@@ -50,6 +50,11 @@ pub fn Segment.error_bound(self) -> u64 {
 pub fn Segment.total(self) -> i128? {
   claim (result is none) == (@recorded_total is none and @size() > 2 and @low < @high)
 
+  // A user's release needs this to show that `joined` and `mean` can't panic.
+  claim if result is some(sum) {
+    @high + (@end - @start - 1) * @low <= sum <= @low + (@end - @start - 1) * @high
+  }
+
   if @recorded_total is some(total) { return total }
   if @low == @high { return i128(@low) * @size() }
   if @size() == 2 { i128(@low) + @high } else { none }
