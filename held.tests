@@ -103,6 +103,16 @@ test "a held reading merges nothing while there's room, so its summary reads bac
   expect read_back(summary, each(Form.all)) == summary
 }
 
+test "a held reading merges equal neighbors from the oldest on, one pair for each position" {
+  (length, expected) = each(
+    (2, "0..2:1/1 2..3:9/9 3..5:4/4 5..6:4/4 6..7:7/7 7..8:7/7"),
+    (5, "0..2:1/1 2..3:9/9 3..6:4/4 6..9:7/7 9..10:7/7 10..11:7/7"),
+  )
+  var summary = summary_of(6, [1, 1, 9, 4, 4, 4])
+  summary.add_held(7, length)
+  expect spans(summary) == expected
+}
+
 test "the longest length is recorded at once, however much room there is" {
   (budget, reading) = (each(1, 2, 50), each(Int.min_value(), Int.max_value()))
   for count in 0..=budget {
