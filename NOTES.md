@@ -18,7 +18,7 @@
 12. No narrower bounds would be true of every series that fits the segments. A series fits if each segment's readings, in any order, have its low as their least, its high as their greatest, and its total if that's known. The mean's bounds are whole numbers: the total's, divided by the length and rounded outward.
 13. A held reading counts in full, as that many readings: in the count, in totals, in crossings and in whatever I ask about a stretch. It leaves my summary just as adding each of them would, so a length of 0 records nothing.
 14. A call that's refused leaves my summary as it was. A held reading is refused only if its length is negative, or would take the count past 9223372036854775807.
-15. The time to record a held reading may depend on the budget, but doesn't keep growing with its length.
+15. The time to record a held reading grows no faster than the budget, whatever the summary holds, and doesn't keep growing with its length.
 16. If my program must not panic, and gives a valid budget, the package doesn't stop its release, and my program needs no claims of its own.
 
 ## Other rules

@@ -1,5 +1,6 @@
 // Times held readings. test/speed.sh builds and runs it.
 import plateaus { Bounds, Budget, Summary }
+import random
 
 data Unmet { expectation: Text }
 
@@ -69,7 +70,70 @@ fn a_sensor_that_repeats_its_value() {
   check(each_minute.segments[0].total() == 157_679_755, "the total of a report each minute")
 }
 
+// These differ in how many neighbors are equal, and where those are.
+type Shape = constant | rising | pairs | equal_first | equal_last | noisy
+
+fn readings_of(shape: Shape, count: Int) -> List<Int> {
+  var noise = random.new(1)
+  List.filled_by(count, at => match shape {
+    :constant => 0
+    :rising => 2 * at
+    :pairs => at / 2
+    :equal_first => max(at, count / 2)
+    :equal_last => min(at, count / 2)
+    :noisy => noise.below(3)
+  })
+}
+
+const large_budget = 100_000
+
+// One `add` is a pass over a full summary, so this is the time of 200 passes on this machine. Code
+// that made one for each position, or for each merge, would make tens of thousands.
+fn time_allowed() -> Duration {
+  var summary = Summary.new(large_budget)
+  for _ in 0..large_budget { summary.add(0) }
+  start = Clock.monotonic()
+  for _ in 0..200 { summary.add(0) }
+  Clock.monotonic() - start
+}
+
+// It gets three tries, in case the machine stalls.
+fn is_held_within(summary: Summary, reading: Int, length: Int, allowed: Duration) -> Bool {
+  for _ in 0..3 {
+    var held = copy summary
+    start = Clock.monotonic()
+    held.add_held(reading, length)
+    time = Clock.monotonic() - start
+    check(held.count() == summary.count() + length, "a held reading counts in full")
+    if time <= allowed { return true }
+  }
+
+  false
+}
+
+fn any_length_in_any_summary() {
+  allowed = time_allowed()
+  for shape in Shape.all {
+    for count in [0, large_budget / 2, large_budget, large_budget + 10] {
+      readings = readings_of(shape, count)
+      var summary = Summary.new(large_budget)
+      for reading in readings { summary.add(reading) }
+
+      for step in [0, 1, 1000] {
+        reading = (readings.last() else 0) + step
+        for length in [2, large_budget / 3, large_budget, 3 * large_budget, 1 << 62] {
+          check(
+            is_held_within(summary, reading, length, allowed),
+            "within {allowed} for a step of {step} held for {length}, after {count} {shape.name}",
+          )
+        }
+      }
+    }
+  }
+}
+
 fn main() {
+  any_length_in_any_summary()
   hourly_reports_for_a_year()
   three_days_in_a_large_budget()
   a_sensor_that_repeats_its_value()
