@@ -102,7 +102,7 @@ If some steps may be that small, allow two segments for each plateau, less one. 
 
 `add` looks at every pair. On our machine it took about 55 ns with a budget of 50, over 100 million readings, and 1 µs with a budget of 1,000. A question about a stretch looks at each segment once, however many readings there are.
 
-`add_held` adds at most a budget's worth of readings singly, and the rest at once, whatever the length. With a budget of 50, a length of a trillion usually took under 100 ns. It's slowest while many neighbors are equal, as they are in a new summary, and then its time grows with the square of the budget: about 12 µs at 50, 5 ms at 1,000, 0.4 s at 10,000 and a minute at 100,000.
+`add_held` makes a few passes over the segments at most, whatever the length and whatever the summary holds, so its time grows no faster than the budget. With a budget of 50, a length of a trillion usually took under 100 ns. It's slowest when all the neighbors are equal: about 0.4 µs at 50, 7 µs at 1,000, 80 µs at 10,000 and 1 ms at 100,000. A year of hourly reports, with a position for each second, took 0.4 s at a budget of 10,000.
 
 ## What's proved
 These hold for every budget and every series.
@@ -133,7 +133,7 @@ These hold for every budget and every series.
 **Held readings**
 - On any summary, a held reading gives exactly the summary that adding it that many times would. So it counts in full, in the count, in totals, in crossings and in stretches.
 - A held reading is refused exactly when its length is negative, or would take the count past 2^63 - 1.
-- Whatever the length, `add_held` adds no more readings one at a time than the budget. That doesn't make it quick if the budget is large, when it can be slower than calling `add` for each position. That it records the rest at once is only tested, up to the longest length.
+- Whatever the length, `add_held` calls `add` no more times than the budget, and at most one of those calls has to search for a pair to merge. The time that it takes is only tested.
 
 **Saving and failing**
 - Any summary that's written as bytes or JSON reads back equal, so it carries on as before.
@@ -142,10 +142,11 @@ These hold for every budget and every series.
 
 The laws about a whole series are in proved.stet.
 
-**Where the proofs stop.** Outside the conditions under "Steps", nothing is promised about which steps survive, and "Choosing a budget" has an example. The rules about your readings don't cover a summary whose saved form was edited or damaged. The proofs assume that Stet's own bytes and json modules keep their claims, and that memory doesn't run out, which one long held reading can make it do if the budget is huge. No running time is proved: those under "Cost" were measured, and nothing checks them.
+**Where the proofs stop.** Outside the conditions under "Steps", nothing is promised about which steps survive, and "Choosing a budget" has an example. The rules about your readings don't cover a summary whose saved form was edited or damaged. The proofs assume that Stet's own bytes and json modules keep their claims, and that memory doesn't run out, which one long held reading can make it do if the budget is huge. No running time is proved: those under "Cost" were measured.
 
 ## What's only tested or checked at run time
 - A program that says `must not panic`, and gives a valid budget, can be released with no claims of its own. Its first release proves some of the package again. test/release.sh tries that from a separate project, with a program that makes every call on any input.
+- The time that `add_held` takes is tested in a built program, by test/speed.sh. At a budget of 100,000, on summaries of many shapes and with lengths up to 2^62, no call may take longer than 200 calls of `add`. A year of reports has to take under five seconds, and less time than adding its readings singly, at budgets of 50, 1,000 and 10,000.
 - The limits on the memory that `add` and `add_held` take are tested in native code, for budgets up to 70, on summaries that were built, copied or read back.
 - The round trip is proved within one version. That an earlier save reads back as the same segments, with no recorded totals, is tested against fixed bytes and JSON that the first version wrote. This version's form has fixed samples too. It's also tested that those are refused if they're cut short, and that the bytes are refused if anything follows them.
 - It's tested, on every series of five readings from 0 to 3, that no narrower answer than `crossings` gives would be true of every series that fits the segments.

@@ -13,7 +13,7 @@ NegativeLength is Shown {
 }
 
 // Records a reading that held for `length` positions, just as that many calls of `add` would. If
-// they don't all fit, none is recorded. At most a budget's worth are added one at a time.
+// they don't all fit, none is recorded. Its time is in proportion to the budget, at most.
 pub fn Summary.add_held(edit self, reading: Int, length: Int) fails NegativeLength | Full {
   spec position = (old self).count()
 
@@ -27,48 +27,96 @@ pub fn Summary.add_held(edit self, reading: Int, length: Int) fails NegativeLeng
   if length < 0 { fail NegativeLength { length } }
   if length > Int.max_value() - @count() { fail Full {} }
 
-  for done in 0..length {
+  // `add` only searches a summary that's full. So it fills any room, or else adds just one.
+  opening = min(length, max(@budget - @segments.size, 1))
+  for done in 0..opening {
     invariant @budget == old @budget and @count() == position + done
+    invariant @segments.size == min(old @segments.size + done, @budget)
     invariant identical(self, Summary.add_singly.after(done).self)
+    invariant if 0 < done < length { has_just_taken(@segments, reading) }
 
-    // However long the reading held, the budget limits how many are added singly.
-    invariant done <= @budget
-
-    // The last `done` segments are this call's, with one reading each.
-    invariant done <= @segments.size
-      and every i in @segments.size - done..@segments.size { is_single(@segments[i], reading) }
-
-    if @segments.size == @budget {
-      at = tightest_pair(@segments, flat(@count(), 1, reading))
-
-      // A merge that takes in one of this call's readings will be chosen for all the rest too.
-      if at + done >= @segments.size - 1 {
-        prove takes_next(@segments, at, reading)
-        prove every p in done..length + 1 {
-          Summary.add_singly.after(p).self.count() == position + p
-        }
-
-        proof rest_are_taken_in(old self, reading, length, done, at, length - done)
-        lengthen(edit @segments, at, reading, length - done)
-        return
-      }
-    }
+    // However long the reading held, the budget limits how many are added singly, and no more than
+    // one of those needs a search.
+    invariant done <= @budget and (done <= 1 or @segments.size == old @segments.size + done)
 
     @add(reading)
   }
+
+  rest = length - opening
+  if rest == 0 { return }
+
+  prove every p in opening..length + 1 { Summary.add_singly.after(p).self.count() == position + p }
+
+  // Added singly, each of the rest would merge the oldest pair that has no spread, and take the
+  // room that this freed. Once there were no such pairs, each would lengthen what's now the last
+  // segment. If that isn't flat, there are none, or the reading wouldn't have been merged into it.
+  is_flat = @segments[@segments.size - 1].spread() == 0
+  freed = if is_flat { merge_equal(edit @segments, most: rest) } else { 0 }
+  if freed < rest { lengthen_last(edit @segments, reading, rest - freed) }
+  spec lengthened = @segments
+  push_singles(edit @segments, reading, freed)
+
+  proof rest_are_as_singly(old self, reading, length, opening, freed, lengthened)
+  prove @segments == Summary.add_singly.after(length).self.segments
 }
 
-// Adds `length` more of this reading to the segment at `at`, and moves the later ones along.
-fn lengthen(edit segments: [Segment], at: Int, reading: Int, length: Int) {
-  proved require 0 <= at < segments.size and is_unbroken(segments)
-  proved require 1 <= length <= max_count - end_of(segments)
+// Merges up to `most` pairs that have no spread, oldest first, and returns how many. Such a merge
+// changes no other pair's spread, so one pass finds them all.
+fn merge_equal(edit segments: List<Segment>, most: Int) -> Int {
+  proved require segments.size >= 1 and is_unbroken(segments) and most >= 0
 
-  claim is_lengthened(old segments, at, reading, length, segments)
+  claim 0 <= result <= most and segments.size == old segments.size - result >= 1
+  claim is_unbroken(segments) and end_of(segments) == end_of(old segments)
+  claim segments == after_equal_merges(old segments, result)
+  claim result == most or has_no_equal_pair(segments)
 
-  segments[at] = joined(segments[at], flat(segments[at].end, length, reading))
-  prove every i in at + 1..segments.size { segments[i].end <= end_of(old segments) }
-  for later in at + 1..segments.size {
-    segments[later] = flat(segments[later].start + length, 1, reading)
+  // The segments up to `last` are done, and the merges have left a gap from there to `next`.
+  var last = 0, merged = 0
+  for next in 1..segments.size {
+    invariant segments.size == old segments.size
+    invariant 0 <= merged <= most and 0 <= last and last + merged + 1 == next
+    invariant is_unbroken(without_gap(segments, last, next))
+    invariant end_of(without_gap(segments, last, next)) == end_of(old segments)
+    invariant without_gap(segments, last, next) == after_equal_merges(old segments, merged)
+    invariant merged == most or has_no_equal_pair(segments[..last + 1])
+
+    if merged < most and joined_spread(segments[last], segments[next]) == 0 {
+      prove oldest_equal_pair(without_gap(segments, last, next)) == last
+      segments[last] = joined(segments[last], segments[next])
+      merged += 1
+    } else {
+      last += 1
+      if merged > 0 { segments[last] = segments[next] }
+    }
+  }
+
+  segments.truncate(last + 1)
+  merged
+}
+
+// Adds `length` of this reading to the last segment.
+fn lengthen_last(edit segments: [Segment], reading: Int, length: Int) {
+  proved require segments.size >= 1 and 1 <= length <= max_count - end_of(segments)
+
+  claim is_lengthened(old segments, segments.size - 1, reading, length, segments)
+
+  last = segments.size - 1
+  segments[last] = joined(segments[last], flat(segments[last].end, length, reading))
+}
+
+// Adds `count` segments that each hold this reading once.
+fn push_singles(edit segments: List<Segment>, reading: Int, count: Int) {
+  proved require segments.size >= 1 and is_unbroken(segments)
+  proved require 0 <= count <= max_count - end_of(segments)
+
+  claim is_extended(old segments, reading, count, segments)
+  claim is_unbroken(segments) and end_of(segments) == end_of(old segments) + count
+
+  start = segments[segments.size - 1].end
+  for done in 0..count {
+    invariant is_extended(old segments, reading, done, segments)
+
+    segments.push(flat(start + done, 1, reading))
   }
 }
 
