@@ -4,5 +4,5 @@ set -eu
 
 work=$(mktemp -d)
 trap 'rm -rf "$work"' EXIT
-stet build test/speed/main.stet -o "$work/speed"
+stet build speed/main.stet -o "$work/speed"
 timeout 120 "$work/speed"
