@@ -1,8 +1,5 @@
 # Notes
 
-## Open questions
-- May a held reading take just one segment while the budget has room? One would describe it exactly, but it counts as that many readings, and rule 2 merges nothing while there's room. A save with such a segment is refused, by earlier versions too. So for now it's split just as single readings would be (rule 13), which loses nothing. The price is that a long one fills the budget at once, so a huge budget needs the memory for that. One segment would mean loosening rule 2, and writing saves that earlier versions refuse.
-
 ## Rules that must always hold
 1. Every reading is in exactly one segment, and the segments are in order.
 2. There are never more segments than the budget, and nothing is merged while there's room.
