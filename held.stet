@@ -73,7 +73,6 @@ fn merge_equal(edit segments: List<Segment>, most: Int) -> Int {
   // The segments up to `last` are done, and the merges have left a gap from there to `next`.
   var last = 0, merged = 0
   for next in 1..segments.size {
-    invariant segments.size == old segments.size
     invariant 0 <= merged <= most and 0 <= last and last + merged + 1 == next
     invariant is_unbroken(without_gap(segments, last, next))
     invariant end_of(without_gap(segments, last, next)) == end_of(old segments)
@@ -113,11 +112,7 @@ fn push_singles(edit segments: List<Segment>, reading: Int, count: Int) {
   claim is_unbroken(segments) and end_of(segments) == end_of(old segments) + count
 
   start = segments[segments.size - 1].end
-  for done in 0..count {
-    invariant is_extended(old segments, reading, done, segments)
-
-    segments.push(flat(start + done, 1, reading))
-  }
+  for done in 0..count { segments.push(flat(start + done, 1, reading)) }
 }
 
 // The segment of `length` equal readings.

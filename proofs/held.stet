@@ -68,9 +68,7 @@ proof fn one_is_merged(first: Summary, reading: Int, length: Int, done: Int, at:
   claim after.budget == before.budget and is_merge(arrived, at, after.segments)
   claim after.segments[at].recorded_total == after.segments[at].total()
 
-  prove after.budget == before.budget
   prove before.count() == end_of(before.segments)
-  prove arrived.size > before.budget
   prove any pair in 0..arrived.size - 1 {
     is_tightest(arrived, pair) and is_merge(arrived, pair, after.segments)
   }
@@ -240,10 +238,6 @@ proof fn last_takes_next(merged: [Segment], reading: Int, freed: Int, segments: 
   require end_of(segments) < max_count
 
   claim takes_next(segments, last, reading)
-
-  arrived = segments + [flat(end_of(segments), 1, reading)]
-  prove combined_spread(arrived, last) == 0
-  prove every at in 0..last { combined_spread(arrived, at) == combined_spread(merged, at) }
 }
 
 // Adding the rest singly gives `lengthened`, and then a single for each pair that was merged.
@@ -284,11 +278,8 @@ proof fn rest_are_as_singly(
       last_takes_next(merged, reading, freed, midway.segments)
     } else {
       prove has_no_equal_pair(before.segments)
-      prove freed == 0
     }
 
-    prove takes_next(midway.segments, last, reading)
     rest_are_taken_in(first, reading, length, done + freed, last, more)
-    prove after.segments[last] == lengthened[last]
   }
 }
