@@ -92,9 +92,9 @@ A level isn't an average. Nine readings of 0 and one of 100 have a level of 50, 
 
 **Earlier saves.** The same calls read what earlier versions saved. That has no totals, so a segment from it has one only if it holds two readings, or its low equals its high. Otherwise its total is unknown, and so is that of any segment that it's merged into. Stretches are still answered, and there any total fits. The field `recorded_total` is what's saved, and is none in all of such a save's segments, so call `total()`. Earlier versions refuse bytes that have totals, and drop the totals from JSON.
 
-**Choosing a budget.** Allow a segment for each plateau. A spike in the middle of one makes it three. That keeps every step's exact position if *every* step is larger than the noise, which is the spread of the noisiest plateau anywhere in the series. A step is measured between the two readings where the plateaus meet.
+**Choosing a budget.** The budget is fixed when the summary is made. Allow a segment for each plateau. A spike in the middle of one makes it three. That keeps every step's exact position if *every* step is larger than the noise, which is the spread of the noisiest plateau anywhere in the series. A step is measured between the two readings where the plateaus meet.
 
-A step that's no larger than that noise may be lost, even between two quiet plateaus. With a budget of 3, the series 100, 100, 110, 110, 0, 40 loses its step at position 2, since merging 100 with 110 costs less than merging 0 with 40. Such a step can also cost a larger one its position, and so can having more plateaus than the budget. Either way, the error bounds grow to show it.
+A step that's no larger than that noise may be lost, even between two quiet plateaus. With a budget of 3, the series 100, 100, 110, 110, 0, 40 loses its step at position 2, since merging 100 with 110 costs less than merging 0 with 40. Such a step can also cost a larger one its position, and so can having more plateaus than the budget. Either way, the error bounds grow to show it. Lengths and totals play no part in choosing a merge, so with a budget of 50, a lasting step of 100 survives 24 one-reading spikes to 1,000, and is lost at the 25th.
 
 If some steps may be that small, allow two segments for each plateau, less one. Then no segment is wider than the noise, and each step that's larger than the noise keeps its position, whatever the others are.
 
@@ -150,5 +150,5 @@ The laws about a whole series are in proved.stet.
 - The limits on the memory that `add` and `add_held` take are tested in native code, for budgets up to 70, on summaries that were built, copied or read back.
 - The round trip is proved within one version. That an earlier save reads back as the same segments, with no recorded totals, is tested against fixed bytes and JSON that the first version wrote. This version's form has fixed samples too. It's also tested that those are refused if they're cut short, and that the bytes are refused if anything follows them.
 - It's tested, on every series of five readings from 0 to 3, that no narrower answer than `crossings` gives would be true of every series that fits the segments.
-- A summary that's read is checked, and refused if it's over budget, has merged segments while its budget has room, or has a gap, an overlap or an impossible segment, such as one with a total that no readings could give. There's no checksum, so damage that leaves a possible summary isn't detected.
+- A summary that's read is checked, and refused if it's over budget, has merged segments while its budget has room, or has a gap, an overlap or an impossible segment, such as one with a total that no readings could give. So you can't raise a budget by editing a save once anything has been merged. A refusal needn't say which rule was broken. There's no checksum, so damage that leaves a possible summary isn't detected.
 - A budget below 1, or an impossible `Segment` that you build yourself, is caught at run time, by a panic.
