@@ -1,4 +1,8 @@
 import sim
+import ./helpers {
+  SmallBudget, SmallReading, between, exactly, means, small_series, spans, summary_of,
+  three_plateaus, totals,
+}
 
 test "a held reading counts in full, before or after saving" {
   var built = summary_of(3, three_plateaus)

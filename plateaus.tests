@@ -3,23 +3,19 @@ import codec
 import json
 import random
 import sim
-
-fn summary_of(budget: Budget, readings: [Int]) -> Summary {
-  var summary = Summary.new(budget)
-  for reading in readings { summary.add(reading) }
-  summary
+import ./helpers {
+  SmallBudget, SmallReading, describes, means, small_series, spans, summary_of, three_plateaus,
+  totals,
 }
 
-// Shows each segment as "start..end:low/high".
-fn spans(summary: Summary) -> Text {
-  summary.segments.map(each => "{each.start}..{each.end}:{each.low}/{each.high}").join(" ")
+// The summary as an earlier version would have saved it. This can't be in helpers.tests, since only
+// this module can build a summary from its fields.
+pub fn without_totals(summary: Summary) -> Summary {
+  segments = summary.segments.map(each => Segment { ..each, recorded_total: none })
+  Summary { budget: summary.budget, segments }
 }
 
 fn shown(budget: Budget, readings: [Int]) -> Text { spans(summary_of(budget, readings)) }
-
-fn between<T: Plain>(at_least: T, at_most: T) -> Bounds<T> { Bounds { at_least, at_most } }
-
-fn exactly<T: Plain>(answer: T) -> Bounds<T> { between(answer, answer) }
 
 test "a new summary is empty" {
   expect Summary.new(3).segments.is_empty() and Summary.new(3).count() == 0
@@ -98,18 +94,12 @@ test "with one segment less than the spare room needs, a segment can be wider th
   expect summary_of(5, readings).segments.all(each => each.spread() <= 20)
 }
 
-const three_plateaus: List<Int> = [20, 22, 21, 20, 80, 82, 81, 19, 21]
-
-fn totals(summary: Summary) -> List<i128?> { summary.segments.map(each => each.total()) }
-
 test "each segment keeps the total of its readings" {
   expect shown(3, three_plateaus) == "0..4:20/22 4..7:80/82 7..9:19/21"
   expect totals(summary_of(3, three_plateaus)) == [83, 243, 40]
   expect totals(summary_of(1, [0, 0, 0, 100, 0, 0, 0, 0, 0, 20])) == [120]
   expect totals(summary_of(1, [-3, -2])) == [-5]
 }
-
-fn means(summary: Summary) -> List<Int?> { summary.segments.map(each => each.mean()) }
 
 test "a segment's mean comes from its total, and may be far from its level" {
   expect means(summary_of(3, three_plateaus)) == [21, 81, 20]
@@ -168,9 +158,6 @@ fn expect_same_as_model(budget: Budget, readings: [Int]) {
   summary = summary_of(budget, readings)
   expect summary.segments == expected and summary.count() == readings.size
 }
-
-type SmallBudget = Int where 1 <= it <= 6
-type SmallReading = Int where -3 <= it <= 3
 
 test "it agrees with the model on any readings" (budget: SmallBudget, readings: List<Int>) {
   expect_same_as_model(budget, readings)
@@ -253,11 +240,6 @@ test "crossings match the readings of any series" (
   expect_true_crossings(budget, readings, level)
 }
 
-// Every series of five readings from 0 to 3.
-fn small_series() -> List<List<Int>> {
-  List.filled_by(4.pow(5), code => List.filled_by(5, at => code / 4.pow(at) % 4))
-}
-
 test "crossings match the readings of every series of five small numbers" {
   for readings in small_series() {
     for budget in 1..=5 {
@@ -272,13 +254,6 @@ type Move = stays | rises | falls
 fn move_at(readings: [Int], at: Int, level: Int) -> Move {
   (before, after) = (readings[at - 1], readings[at])
   if before < level <= after { :rises } else if after < level <= before { :falls } else { :stays }
-}
-
-fn describes(summary: Summary, readings: [Int]) -> Bool {
-  summary.segments.all(each => {
-    span = readings[each.start..each.end]
-    span.min() == each.low and span.max() == each.high
-  })
 }
 
 test "a position is in a `within` only if series that fit the same segments disagree about it" {
@@ -375,11 +350,6 @@ const samples_with_totals: List<Sample> = [
 const samples: List<Sample> = samples_without_totals + samples_with_totals
 
 fn from_hex(hex: Str) -> List<u8> { codec.from_hex(hex) else panic("it should be hex") }
-
-fn without_totals(summary: Summary) -> Summary {
-  segments = summary.segments.map(each => Segment { ..each, recorded_total: none })
-  Summary { budget: summary.budget, segments }
-}
 
 test "what the first version saved still reads back" {
   for sample in samples_without_totals {
