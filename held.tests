@@ -3,6 +3,7 @@ import ./helpers {
   SmallBudget, SmallReading, between, exactly, means, small_series, spans, summary_of,
   three_plateaus, totals,
 }
+import ./samples { Form, old_three_plateaus, read_back }
 
 test "a held reading counts in full, before or after saving" {
   var built = summary_of(3, three_plateaus)

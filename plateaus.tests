@@ -1,12 +1,10 @@
-import bytes
-import codec
-import json
 import random
 import sim
 import ./helpers {
   SmallBudget, SmallReading, describes, means, small_series, spans, summary_of, three_plateaus,
   totals,
 }
+import ./samples { Form, read_back }
 
 // The summary as an earlier version would have saved it. This can't be in helpers.tests, since only
 // this module can build a summary from its fields.
@@ -283,242 +281,8 @@ test "a position is in a `within` only if series that fit the same segments disa
   }
 }
 
-type Form = as_bytes | as_json
-
-fn read_back(summary: Summary, form: Form) -> Summary {
-  match form {
-    :as_bytes => bytes.try_decode<Summary>(bytes.encode(summary)) else panic("it should read back")
-    :as_json => json.decode<Summary>(json.encode(summary))
-  }
-}
-
-test "a summary that's saved and read back carries on as if it hadn't been" (
-  budget: SmallBudget,
-  before: List<Int>,
-  after: List<Int>,
-) {
-  saved = summary_of(budget, before)
-  var restored = bytes.try_decode<Summary>(bytes.encode(saved)) else panic("it should read back")
-  expect json.decode<Summary>(json.encode(saved)) == saved
-  for reading in after { restored.add(reading) }
-  expect restored == summary_of(budget, before + after)
-}
-
-// What some version wrote for these readings. Devices may hold such bytes, so never change them to
-// make a test pass.
-data Sample { budget: Budget, readings: List<Int>, hex: Text, json: Text }
-
-const samples_without_totals: List<Sample> = [
-  Sample { budget: 3, readings: [], hex: "82ee8132996003", json: `{"budget":3,"segments":[]}` },
-  Sample {
-    budget: 3,
-    readings: [20, 22, 21, 20, 80, 82, 81, -19, -21],
-    hex: "82ee813299a304241fd025f4612084041400160718500418520934073203",
-    json: `{"budget":3,"segments":[{"start":0,"end":4,"low":20,"high":22},`
-      + `{"start":4,"end":7,"low":80,"high":82},{"start":7,"end":9,"low":-21,"high":-19}]}`,
-  },
-  Sample {
-    budget: 300,
-    readings: [Int.min_value(), Int.max_value()],
-    hex: "82ee813299a204241fd025f4612084013fffffffffffffff7f003fffffffffffffff7f"
-      + "021fffffffffffffff7f011fffffffffffffff7f192c01",
-    json: `{"budget":300,"segments":[`
-      + `{"start":0,"end":1,"low":-9223372036854775808,"high":-9223372036854775808},`
-      + `{"start":1,"end":2,"low":9223372036854775807,"high":9223372036854775807}]}`,
-  },
-]
-
-const samples_with_totals: List<Sample> = [
-  Sample { budget: 3, readings: [], hex: "82ee8132996003", json: `{"budget":3,"segments":[]}` },
-  Sample {
-    budget: 3,
-    readings: three_plateaus,
-    hex: "82ee813299a305241fc224d025f46120840418531400160718f3185004185209182813071503",
-    json: `{"budget":3,"segments":[{"start":0,"end":4,"low":20,"high":22,"recorded_total":"83"},`
-      + `{"start":4,"end":7,"low":80,"high":82,"recorded_total":"243"},`
-      + `{"start":7,"end":9,"low":19,"high":21,"recorded_total":"40"}]}`,
-  },
-  Sample {
-    budget: 1,
-    readings: [Int.min_value(), -1, 0],
-    hex: "82ee813299a105241fc224d025f46120840362201fffffffffffffff7f3fffffffffffffff7f000001",
-    json: `{"budget":1,"segments":[{"start":0,"end":3,"low":-9223372036854775808,"high":0,`
-      + `"recorded_total":"-9223372036854775809"}]}`,
-  },
-]
-
-const samples: List<Sample> = samples_without_totals + samples_with_totals
-
-fn from_hex(hex: Str) -> List<u8> { codec.from_hex(hex) else panic("it should be hex") }
-
-test "what the first version saved still reads back" {
-  for sample in samples_without_totals {
-    expected = without_totals(summary_of(sample.budget, sample.readings))
-    expect bytes.try_decode<Summary>(from_hex(sample.hex)) == expected
-    expect json.try_decode<Summary>(sample.json) == expected
-  }
-}
-
-test "a summary is written with its totals, and reads back with them" {
-  for sample in samples_with_totals {
-    summary = summary_of(sample.budget, sample.readings)
-    expect codec.hex(bytes.encode(summary)) == sample.hex
-    expect json.encode(summary) == sample.json
-    expect bytes.try_decode<Summary>(from_hex(sample.hex)) == summary
-    expect json.try_decode<Summary>(sample.json) == summary
-  }
-}
-
-// Reads what the first version saved for `three_plateaus`.
-fn old_three_plateaus(form: Form) -> Summary {
-  hex = "82ee813299a304241fd025f4612084041400160718500418520913071503"
-  text = `{"budget":3,"segments":[{"start":0,"end":4,"low":20,"high":22},`
-    + `{"start":4,"end":7,"low":80,"high":82},{"start":7,"end":9,"low":19,"high":21}]}`
-  match form {
-    :as_bytes => bytes.try_decode<Summary>(from_hex(hex)) else panic("it should read")
-    :as_json => json.decode<Summary>(text)
-  }
-}
-
-test "an old save has only the totals that are settled, and unknown ones stay unknown" {
-  var summary = old_three_plateaus(each(Form.all))
-  expect totals(summary) == [none, none, 40] and means(summary) == [none, none, 20]
-  summary.add(20)
-  summary.add(500)
-  restored = read_back(summary, each(Form.all))
-  expect restored.segments.map(segment => segment.end) == [7, 10, 11]
-  expect totals(restored) == [none, 60, 500]
-}
-
-test "an old save takes more readings, and merges as it would have with its totals" (
-  budget: SmallBudget,
-  before: List<Int>,
-  after: List<Int>,
-) {
-  var summary = without_totals(summary_of(budget, before))
-  unsettled = summary.segments.filter(each => each.size() > 2 and each.low < each.high)
-  for reading in after { summary.add(reading) }
-
-  complete = summary_of(budget, before + after)
-  expect without_totals(summary) == without_totals(complete)
-  for i, segment in complete.segments {
-    is_unknown = unsettled.any(each => segment.start <= each.start < segment.end)
-    expect summary.segments[i].total() == if is_unknown { none } else { segment.total() }
-  }
-}
-
-test "a saved total is refused if no readings could give it" {
-  sample = samples_with_totals[1]
-  for total in 81..=87 {
-    // The first segment's total is the only 83 in either form.
-    saved = from_hex(sample.hex).replace([83], [u8(total)])
-    summary = json.try_decode<Summary>(sample.json.replace("83", "{total}"))
-    expect bytes.try_decode<Summary>(saved) == summary
-    if 82 <= total <= 86 {
-      expect summary is some(accepted) and totals(accepted) == [total, 243, 40]
-    } else {
-      expect summary is none
-    }
-  }
-}
-
-test "a saved total is refused if it isn't the one that's settled, however large it is" {
-  (end, high, settled) = each((1, 5, 5), (2, 8, 13), (4, 5, 20))
-  for total in [i128.min_value(), settled - 1, settled, settled + 1, i128.max_value()] {
-    fields = "\"start\":0,\"end\":{end},\"low\":5,\"high\":{high},\"recorded_total\":\"{total}\""
-    summary = json.try_decode<Summary>(`{"budget":1,"segments":[{` + fields + "}]}")
-    expect (summary is not none) == (total == settled)
-  }
-}
-
-test "a saved summary that's cut short anywhere is refused" {
-  for sample in samples {
-    saved = from_hex(sample.hex)
-    for size in 0..saved.size { expect bytes.try_decode<Summary>(saved[..size]) is none }
-    for size in 0..sample.json.size { expect json.try_decode<Summary>(sample.json[..size]) is none }
-  }
-}
-
-test "a saved summary with anything after it is refused" {
-  for sample in samples {
-    for extra in ["00", "ff", sample.hex] {
-      expect bytes.try_decode<Summary>(from_hex(sample.hex + extra)) is none
-    }
-  }
-}
-
-// Reads a summary, given the start, end, low and high of each segment. It's spelled out by hand in
-// both formats, which have to agree. A number from 0 to 23 is written as that one byte.
-fn is_readable(budget: u8, rows: [(u8, u8, u8, u8)]) -> Bool {
-  segments = rows.map(((start, end, low, high)) => {
-    "\{\"start\":{start},\"end\":{end},\"low\":{low},\"high\":{high}}"
-  })
-
-  from_json = json.try_decode<Summary>("\{\"budget\":{budget},\"segments\":[{segments.join(",")}]}")
-
-  var saved = from_hex("82ee813299")  // A record of `segments` and `budget`
-  if rows.is_empty() {
-    saved.push(0x60)
-  } else {
-    saved.push(0xa0 + u8(rows.size))
-    saved.extend(from_hex("04241fd025f4612084"))  // Rows of `end`, `low`, `start` and `high`
-    for (start, end, low, high) in rows { saved.extend([end, low, start, high]) }
-  }
-
-  saved.push(budget)
-  expect bytes.try_decode<Summary>(saved) == from_json
-  from_json is not none
-}
-
-test "a saved summary that breaks a rule is refused" {
-  expect is_readable(2, [(0, 2, 1, 5), (2, 3, 7, 7)])
-  expect is_readable(3, [(0, 1, 1, 1), (1, 2, 7, 7)]) and is_readable(1, [(0, 2, 1, 5)])
-  expect is_readable(1, []) and not is_readable(0, [])
-  expect not is_readable(2, [(2, 3, 7, 7), (0, 2, 1, 5)])  // Out of order
-  expect not is_readable(1, [(0, 2, 1, 5), (2, 3, 7, 7)])  // Over budget
-  expect not is_readable(3, [(0, 2, 1, 5), (2, 3, 7, 7)])  // Merged while there was room
-  expect not is_readable(2, [(0, 2, 1, 5), (3, 4, 7, 7)])  // A gap
-  expect not is_readable(2, [(0, 2, 1, 5), (1, 3, 7, 7)])  // An overlap
-  expect not is_readable(1, [(1, 2, 5, 5)])                // No position 0
-  expect not is_readable(1, [(0, 0, 5, 5)])                // No readings
-  expect not is_readable(1, [(0, 2, 5, 1)])                // A low above the high
-  expect not is_readable(1, [(0, 1, 1, 5)])                // One reading with two values
-}
-
-test "with any one byte changed, a saved summary is refused or still keeps the rules" {
-  var accepted = 0
-  for sample in samples {
-    saved = from_hex(sample.hex)
-    for at in 0..saved.size {
-      for byte in 0..256 {
-        var damaged = copy saved
-        damaged[at] = u8(byte)
-        summary = bytes.try_decode<Summary>(damaged) else continue
-        if damaged != saved { accepted += 1 }
-
-        var position = 0
-        for each in summary.segments {
-          expect position == each.start < each.end and each.low <= each.high
-          if each.total() is some(total) {
-            others = i128(each.size() - 1)
-            expect each.high + others * each.low <= total <= each.low + others * each.high
-          }
-
-          position = each.end
-        }
-
-        expect summary.segments.size == min(summary.budget, position)
-      }
-    }
-  }
-
-  // There's no checksum, so damage that leaves a possible summary gets through.
-  expect accepted > 0
-}
-
 test "a full summary of fifty segments takes no more memory after a restart" {
-  saved = bytes.encode(summary_of(50, List.filled_by(1000, at => at)))
-  var restored = bytes.try_decode<Summary>(saved) else panic("it should read back")
+  var restored = read_back(summary_of(50, List.filled_by(1000, at => at)), :as_bytes)
   expect sim.bytes_allocated(() => restored.add(0)) == 0
 }
 

@@ -2,6 +2,7 @@ import sim
 import ./helpers {
   SmallBudget, between, describes, exactly, small_series, summary_of, three_plateaus,
 }
+import ./samples { Form, old_three_plateaus, read_back }
 
 test "a stretch of whole segments has an exact least, greatest and total" {
   summary = summary_of(3, three_plateaus)
