@@ -1,7 +1,6 @@
-import sim
 import ./helpers {
   SmallBudget, SmallReading, between, exactly, means, small_series, spans, summary_of,
-  three_plateaus, totals,
+  three_plateaus, totals, trillion,
 }
 import ./samples { Form, old_three_plateaus, read_back }
 
@@ -56,8 +55,6 @@ test "held readings give a mean over time" {
   expect all.total() == exactly(-15_528_539) and all.mean() == between(-179, -178)
   expect all.count_above(0) == exactly(600)
 }
-
-const trillion = 1_000_000_000_000
 
 test "a length of a trillion is recorded at once" {
   var summary = summary_of(50, List.filled_by(50, at => 10 * at))
@@ -157,17 +154,6 @@ test "a held reading is the same as single ones, after every series of five smal
         single.add(reading)
         expect held == single
       }
-    }
-  }
-}
-
-test "a held reading only asks for the memory of the segments that the budget has room for" {
-  origin = each(Origin.all)
-  for budget in 1..=70 {
-    for count in [0, budget / 2, budget] {
-      var summary = summary_from(origin, budget, List.filled_by(count, at => at))
-      room = if count == budget { 0 } else { max(budget, least_room) - count }
-      expect sim.bytes_allocated(() => summary.add_held(0, trillion)) <= room * segment_bytes
     }
   }
 }

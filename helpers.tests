@@ -4,6 +4,7 @@ import ./plateaus { Bounds, Budget, Summary }
 pub type SmallBudget = Int where 1 <= it <= 6
 pub type SmallReading = Int where -3 <= it <= 3
 
+pub const trillion = 1_000_000_000_000
 pub const three_plateaus: List<Int> = [20, 22, 21, 20, 80, 82, 81, 19, 21]
 
 // Every series of five readings from 0 to 3.
