@@ -2,7 +2,7 @@ import ./helpers {
   SmallBudget, SmallReading, between, exactly, means, small_series, spans, summary_of,
   three_plateaus, totals, trillion,
 }
-import ./samples { Form, old_three_plateaus, read_back }
+import ./samples { Form, old_three_plateaus, read_back, read_save }
 
 test "a held reading counts in full, before or after saving" {
   var built = summary_of(3, three_plateaus)
@@ -64,6 +64,18 @@ test "a length of a trillion is recorded at once" {
   expect last.start == 50 and last.end == trillion + 50 and last.total() == 1000 * trillion
 }
 
+test "the step after a trillion positions is answered exactly" {
+  var summary = summary_of(3, [0, 20])
+  summary.add_held(100, trillion)
+  summary.add_held(-100, 5)
+  expect summary.crossings(10) == [:within(1, 2), :fall(trillion + 2)]
+
+  step = summary.stretch(trillion, trillion + 5)
+  expect step.least() == exactly(-100) and step.greatest() == exactly(100)
+  expect step.total() == exactly(-100) and step.mean() == exactly(-20)
+  expect step.count_above(10) == exactly(2)
+}
+
 test "a held reading may take the last position, and is refused whole if it would go past it" {
   (least, greatest) = (Int.min_value(), Int.max_value())
   var summary = Summary.new(1)
@@ -90,6 +102,31 @@ test "a summary that the first version saved takes held readings" {
   summary.add_held(500, 5)
   expect spans(summary) == "0..7:20/82 7..107:19/21 107..112:500/500"
   expect totals(summary) == [none, 2000, 2500]
+}
+
+test "a held reading merges an old save's equal neighbors, and keeps their settled totals" {
+  saved = `{"budget":3,"segments":[{"start":0,"end":3,"low":5,"high":5},`
+    + `{"start":3,"end":7,"low":5,"high":5},{"start":7,"end":10,"low":1,"high":9}]}`
+  var summary = read_save(saved, :as_json)
+  summary.add_held(20, 4)
+  expect spans(summary) == "0..7:5/5 7..10:1/9 10..14:20/20" and totals(summary) == [35, none, 80]
+
+  all = summary.stretch(0, 14)
+  expect all.total() == between(126, 134) and all.count_above(5) == between(12, 13)
+}
+
+test "a lasting step survives 24 spikes in a budget of 50, and is lost at the 25th" {
+  var summary = Summary.new(50)
+  summary.add_held(0, 1000)
+  summary.add_held(100, 1000)
+  for _ in 0..25 {
+    expect summary.crossings(50) == [:rise(1000)]
+    summary.add(1000)
+    summary.add_held(100, 10)
+  }
+
+  expect summary.crossings(50) == [:within(1, 2000)]
+  expect spans(summary).starts_with("0..2000:0/100 ") and totals(summary)[0] == 100_000
 }
 
 test "a held reading merges nothing while there's room, so its summary reads back" {

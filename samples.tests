@@ -15,13 +15,15 @@ pub fn try_read_save(saved: [u8], form: Form) -> Summary? {
   }
 }
 
-pub fn read_back(summary: Summary, form: Form) -> Summary {
-  saved = match form {
-    :as_bytes => bytes.encode(summary)
-    :as_json => json.encode(summary).into_bytes()
-  }
+pub fn read_save(saved: [u8], form: Form) -> Summary {
+  try_read_save(saved, form) else panic("the save should be accepted")
+}
 
-  try_read_save(saved, form) else panic("it should read back")
+pub fn read_back(summary: Summary, form: Form) -> Summary {
+  match form {
+    :as_bytes => read_save(bytes.encode(summary), form)
+    :as_json => read_save(json.encode(summary), form)
+  }
 }
 
 pub fn from_hex(hex: Str) -> List<u8> { codec.from_hex(hex) else panic("it should be hex") }
@@ -31,12 +33,10 @@ pub fn from_hex(hex: Str) -> List<u8> { codec.from_hex(hex) else panic("it shoul
 pub data Sample { budget: Budget, readings: List<Int>, hex: Text, json: Text }
 
 pub fn read_sample(sample: Sample, form: Form) -> Summary {
-  saved = match form {
-    :as_bytes => from_hex(sample.hex)
-    :as_json => copy sample.json.bytes
+  match form {
+    :as_bytes => read_save(from_hex(sample.hex), form)
+    :as_json => read_save(sample.json, form)
   }
-
-  try_read_save(saved, form) else panic("a sample should read")
 }
 
 pub const samples_without_totals: List<Sample> = [

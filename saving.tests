@@ -2,12 +2,12 @@
 import bytes
 import codec
 import json
-import ./helpers { SmallBudget, means, summary_of, totals }
+import ./helpers { SmallBudget, between, exactly, means, summary_of, totals }
 import ./samples {
-  Form, from_hex, old_three_plateaus, read_back, read_sample, samples, samples_with_totals,
-  samples_without_totals, try_read_save,
+  Form, from_hex, old_three_plateaus, read_back, read_sample, read_save, samples,
+  samples_with_totals, samples_without_totals, try_read_save,
 }
-import ./plateaus { without_totals }
+import ./plateaus { Full, Summary, without_totals }
 
 test "a summary that's saved and read back carries on as if it hadn't been" (
   budget: SmallBudget,
@@ -19,6 +19,18 @@ test "a summary that's saved and read back carries on as if it hadn't been" (
   expect read_back(saved, :as_json) == saved
   for reading in after { restored.add(reading) }
   expect restored == summary_of(budget, before + after)
+}
+
+test "a summary with no position left is still full when it's read back" {
+  last = Int.max_value() - 1
+  var full = Summary.new(2)
+  full.add_held(1, length: last)
+  full.add(-1)
+
+  var restored = read_back(full, each(Form.all))
+  expect restored.add(0) fails Full {}
+  expect restored == full and restored.crossings(0) == [:fall(last)]
+  expect restored.stretch(last - 1, last + 1).total() == exactly(0)
 }
 
 test "what the first version saved still reads back" {
@@ -47,6 +59,28 @@ test "an old save has only the totals that are settled, and unknown ones stay un
   restored = read_back(summary, each(Form.all))
   expect restored.segments.map(segment => segment.end) == [7, 10, 11]
   expect totals(restored) == [none, 60, 500]
+}
+
+test "a save may have totals for only some of its segments" {
+  saved = `{"budget":3,"segments":[{"start":0,"end":4,"low":20,"high":22,"recorded_total":"83"},`
+    + `{"start":4,"end":7,"low":80,"high":82},`
+    + `{"start":7,"end":9,"low":19,"high":21,"recorded_total":"40"}]}`
+  summary = read_save(saved, :as_json)
+  expect totals(summary) == [83, none, 40]
+
+  all = summary.stretch(0, 9)
+  expect all.total() == between(365, 367) and all.mean() == between(40, 41)
+  expect all.count_above(81) == between(1, 2)
+}
+
+test "a settled total isn't saved or compared until its segment is merged" {
+  saved = `{"budget":1,"segments":[{"start":0,"end":2,"low":19,"high":21}]}`
+  var restored = read_save(saved, :as_json), built = summary_of(1, [19, 21])
+  expect totals(restored) == [40] and json.encode(restored) == saved and restored != built
+
+  restored.add(20)
+  built.add(20)
+  expect restored == built and json.encode(restored).contains(`"recorded_total":"60"`)
 }
 
 test "an old save takes more readings, and merges as it would have with its totals" (
