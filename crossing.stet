@@ -98,12 +98,12 @@ internal fn crossing_at(segments: [Segment], index: Int, level: Int) -> Crossing
   }
 }
 
-fn side_of(stretch: Segment, level: Int) -> Side {
-  if stretch.high < level { :below } else if stretch.low >= level { :above } else { :both }
+fn side_of(segment: Segment, level: Int) -> Side {
+  if segment.high < level { :below } else if segment.low >= level { :above } else { :both }
 }
 
 // The segment has a reading on each side of the level.
-spec fn straddles(stretch: Segment, level: Int) -> Bool { stretch.low < level <= stretch.high }
+spec fn straddles(segment: Segment, level: Int) -> Bool { segment.low < level <= segment.high }
 
 // `found` holds what the segments report, and nothing else. proved.stet shows what that means for
 // the readings.

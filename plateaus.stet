@@ -1,7 +1,7 @@
 // Describes an endless series of readings as a fixed number of flat segments.
 //
 // Each reading starts a new segment. If that exceeds the budget, the two neighbors with the
-// smallest combined spread are merged, so quiet stretches shrink to one entry and steps survive.
+// smallest combined spread are merged, so quiet periods shrink to one entry and steps survive.
 
 pub module
 
@@ -118,6 +118,9 @@ fn tightest_pair(segments: [Segment], newest: Segment) -> Int {
 }
 
 // The claims above are written in terms of these definitions.
+
+// The position after the last one that the segments cover.
+spec fn end_of(segments: [Segment]) -> Int { segments.last()?.end else 0 }
 
 // The first segment starts at 0, and each of the others starts where the one before it ends.
 pub spec fn is_unbroken(segments: [Segment]) -> Bool {

@@ -1,4 +1,4 @@
-// One flat stretch of a series.
+// One of the segments that a summary describes a series with.
 
 // The readings from position `start` up to, but not including, position `end`. The least of them
 // was `low`, and the greatest was `high`.

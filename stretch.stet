@@ -164,8 +164,6 @@ pub spec fn are_readings_of(whole: Segment, readings: [Int]) -> Bool {
     and if whole.total() is some(total) { readings.sum() == total }
 }
 
-spec fn end_of(segments: [Segment]) -> Int { segments.last()?.end else 0 }
-
 // The series fits the segments.
 pub spec fn series_fits(segments: [Segment], series: [Int]) -> Bool {
   series.size == end_of(segments) and every each in segments {
