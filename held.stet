@@ -1,10 +1,6 @@
 // Records a reading that held for many positions, without visiting each of them.
 part of plateaus
 
-// A `proved require` has to use this, and not the call. If it calls ordinary code, a user's release
-// can't rely on it to rule out a panic, and test/release.sh fails.
-const max_count = Int.max_value()
-
 // A reading can't hold for fewer than 0 positions.
 pub data NegativeLength { length: Int }
 
@@ -25,7 +21,7 @@ pub fn Summary.add_held(edit self, reading: Int, length: Int) fails NegativeLeng
   claim @budget == old @budget
 
   if length < 0 { fail NegativeLength { length } }
-  if length > Int.max_value() - @count() { fail Full {} }
+  if length > max_count - @count() { fail Full {} }
 
   // `add` only searches a summary that's full. So it fills any room, or else adds just one.
   opening = min(length, max(@budget - @segments.size, 1))
@@ -49,9 +45,9 @@ pub fn Summary.add_held(edit self, reading: Int, length: Int) fails NegativeLeng
 
   // Added singly, each of the rest would merge the oldest pair that has no spread, and take the
   // room that this freed. Once there were no such pairs, each would lengthen what's now the last
-  // segment. If that isn't flat, there are none, or the reading wouldn't have been merged into it.
-  is_flat = @segments[@segments.size - 1].spread() == 0
-  freed = if is_flat { merge_equal(edit @segments, most: rest) } else { 0 }
+  // segment. If that has a spread, there are none, or the reading wouldn't have been merged there.
+  ends_in_equal_readings = @segments[@segments.size - 1].spread() == 0
+  freed = if ends_in_equal_readings { merge_equal(edit @segments, most: rest) } else { 0 }
   if freed < rest { lengthen_last(edit @segments, reading, rest - freed) }
   spec lengthened = @segments
   push_singles(edit @segments, reading, freed)
@@ -100,7 +96,7 @@ fn lengthen_last(edit segments: [Segment], reading: Int, length: Int) {
   claim is_lengthened(old segments, segments.size - 1, reading, length, segments)
 
   last = segments.size - 1
-  segments[last] = joined(segments[last], flat(segments[last].end, length, reading))
+  segments[last] = joined(segments[last], equal_readings(segments[last].end, length, reading))
 }
 
 // Adds `count` segments that each hold this reading once.
@@ -112,15 +108,7 @@ fn push_singles(edit segments: List<Segment>, reading: Int, count: Int) {
   claim is_unbroken(segments) and end_of(segments) == end_of(old segments) + count
 
   start = segments[segments.size - 1].end
-  for done in 0..count { segments.push(flat(start + done, 1, reading)) }
-}
-
-// The segment of `length` equal readings.
-fn flat(start: Int, length: Int, reading: Int) -> Segment {
-  proved require start >= 0 and 1 <= length <= max_count - start
-
-  total = i128(reading) * length
-  Segment { start, end: start + length, low: reading, high: reading, recorded_total: total }
+  for done in 0..count { segments.push(equal_readings(start + done, 1, reading)) }
 }
 
 // The claims above are written in terms of these definitions.

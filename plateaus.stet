@@ -13,7 +13,7 @@ import ./distances {
   Distances, count_reaching, furthest_example, least_is_what_all_reach, none_reach_more,
   none_total_more,
 }
-import ./segment { joined, joined_spread }
+import ./segment { equal_readings, joined, joined_spread, max_count }
 
 part crossing, held, stretch, proofs/held, proofs/stretch
 
@@ -56,6 +56,7 @@ pub fn Summary.add(edit self, reading: Int) fails Full {
   claim if fails { identical(self, old self) } else { @count() == position + 1 }
   claim @budget == old @budget
   claim if succeeds {
+    // This spells out the new segment, so that it checks the one that `equal_readings` makes.
     arrived = old @segments + [
       Segment {
         start: position,
@@ -75,8 +76,8 @@ pub fn Summary.add(edit self, reading: Int) fails Full {
   }
 
   start = @count()
-  end = start.checked_add(1) else fail Full {}
-  newest = Segment { start, end, low: reading, high: reading, recorded_total: reading }
+  if start == max_count { fail Full {} }
+  newest = equal_readings(start, 1, reading)
   if @segments.size < @budget {
     // A list that's left to itself doubles, which could take it far past the budget.
     capacity = min(1 << @segments.size.bit_width(), @budget)

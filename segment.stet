@@ -1,5 +1,10 @@
 // One of the segments that a summary describes a series with.
 
+// The most readings that a series can have. The code and its proofs always use this name, since a
+// user's release won't rely on a `proved require` that calls `Int.max_value()` to rule out a panic
+// (test/release.sh). Only the public claims spell the limit out, so that they check this constant.
+pub const max_count = Int.max_value()
+
 // The readings from position `start` up to, but not including, position `end`. The least of them
 // was `low`, and the greatest was `high`.
 pub data Segment {
@@ -70,6 +75,14 @@ pub fn Segment.mean(self) -> Int? {
 
   total = try @total()
   Int((total + @size() / 2).floor_div(@size()))
+}
+
+// The segment that holds this reading `length` times over.
+pub fn equal_readings(start: Int, length: Int, reading: Int) -> Segment {
+  proved require start >= 0 and 1 <= length <= max_count - start
+
+  total = i128(reading) * length
+  Segment { start, end: start + length, low: reading, high: reading, recorded_total: total }
 }
 
 // The segment that holds this one's readings, and those of the one that follows it.

@@ -7,7 +7,7 @@ test "the level is halfway from low to high" {
   expect segment.level() == 15 and segment.error_bound() == 5
 }
 
-test "a flat segment has no error" {
+test "a segment of equal readings has no error" {
   expect five_readings(7, 7).level() == 7 and five_readings(7, 7).error_bound() == 0
 }
 

@@ -38,15 +38,15 @@ spec fn is_lengthened(
 // Another of this reading would be merged at `at`, and only such readings come after that segment.
 spec fn takes_next(segments: [Segment], at: Int, reading: Int) -> Bool {
   0 <= at < segments.size
-    and 0 <= end_of(segments) < Int.max_value()
+    and 0 <= end_of(segments) < max_count
     and (every i in at + 1..segments.size { is_single(segments[i], reading) })
-    and is_tightest(segments + [flat(end_of(segments), 1, reading)], at)
+    and is_tightest(segments + [equal_readings(end_of(segments), 1, reading)], at)
 }
 
 // The pair's spread stays the same, and no other pair's gets smaller.
 proof fn takes_next_again(before: [Segment], at: Int, reading: Int, length: Int, after: [Segment]) {
   require takes_next(before, at, reading), is_lengthened(before, at, reading, length, after)
-  require end_of(after) < Int.max_value()
+  require end_of(after) < max_count
 
   claim takes_next(after, at, reading)
 }
@@ -61,7 +61,7 @@ proof fn one_is_merged(first: Summary, reading: Int, length: Int, done: Int, at:
 
   require 0 <= at < before.segments.size == before.budget and end_of(before.segments) < max_count
 
-  spec arrived = before.segments + [flat(end_of(before.segments), 1, reading)]
+  spec arrived = before.segments + [equal_readings(end_of(before.segments), 1, reading)]
 
   require is_tightest(arrived, at)
 
@@ -106,7 +106,7 @@ proof fn rest_are_taken_in(
   spec after = Summary.add_singly.given(first, reading, length).after(done + more).self
 
   require before.segments.size == before.budget and takes_next(before.segments, at, reading)
-  require before.count() + more <= Int.max_value()
+  require before.count() + more <= max_count
 
   claim after.budget == before.budget
     and is_lengthened(before.segments, at, reading, more, after.segments)
@@ -260,7 +260,7 @@ proof fn rest_are_as_singly(
   spec more = length - done - freed
 
   require before.segments.size == before.budget and has_just_taken(before.segments, reading)
-  require before.count() + freed + more <= Int.max_value()
+  require before.count() + freed + more <= max_count
   require merged.size == before.budget - freed >= 1
   require if more == 0 {
     lengthened == merged
