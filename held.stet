@@ -23,37 +23,48 @@ pub fn Summary.add_held(edit self, reading: Int, length: Int) fails NegativeLeng
   if length < 0 { fail NegativeLength { length } }
   if length > max_count - @count() { fail Full {} }
 
-  // `add` only searches a summary that's full. So it fills any room, or else adds just one.
+  // Add positions singly until the budget is used, or just one if it already is.
   opening = min(length, max(@budget - @segments.size, 1))
   for done in 0..opening {
-    invariant @budget == old @budget and @count() == position + done
-    invariant @segments.size == min(old @segments.size + done, @budget)
     invariant identical(self, Summary.add_singly.after(done).self)
-    invariant if 0 < done < length { has_just_taken(@segments, reading) }
-
-    // However long the reading held, the budget limits how many are added singly, and no more than
-    // one of those needs a search.
-    invariant done <= @budget and (done <= 1 or @segments.size == old @segments.size + done)
+    invariant is_opening(old self, reading, done, length, self)
 
     @add(reading)
   }
 
-  rest = length - opening
-  if rest == 0 { return }
+  if opening == length { return }
+  @add_rest(reading, length - opening)
 
-  prove every p in opening..length + 1 { Summary.add_singly.after(p).self.count() == position + p }
+  spec opened = Summary.add_singly.after(opening).self
+  prove every done in opening..length + 1 {
+    identical(Summary.add_singly.after(done).self, after_adds(opened, reading, done - opening))
+  }
+}
 
-  // Added singly, each of the rest would merge the oldest pair that has no spread, and take the
-  // room that this freed. Once there were no such pairs, each would lengthen what's now the last
-  // segment. If that has a spread, there are none, or the reading wouldn't have been merged there.
-  ends_in_equal_readings = @segments[@segments.size - 1].spread() == 0
-  freed = if ends_in_equal_readings { merge_equal(edit @segments, most: rest) } else { 0 }
+// Adds `rest` more of the reading that was just added, to a summary that has used its budget.
+//
+// Added singly, each would merge the oldest pair that has no spread, and take the room that this
+// freed. Once those pairs ran out, each would lengthen what's now the last segment.
+fn Summary.add_rest(edit self, reading: Int, rest: Int) {
+  proved require @segments.size == @budget and 1 <= rest <= max_count - end_of(@segments)
+
+  // This condition calls ordinary code, so as a `proved require` it would stop a user's release.
+  claim if has_just_taken(old @segments, reading) {
+    identical(self, after_adds(old self, reading, rest))
+  }
+
+  // If the last segment has a spread, the reading was just merged into it. A pair with no spread
+  // would have been merged instead, so there's no need to look for one.
+  may_have_equal_pairs = @segments[@segments.size - 1].spread() == 0
+  freed = if may_have_equal_pairs { merge_equal(edit @segments, most: rest) } else { 0 }
   if freed < rest { lengthen_last(edit @segments, reading, rest - freed) }
-  spec lengthened = @segments
   push_singles(edit @segments, reading, freed)
 
-  proof rest_are_as_singly(old self, reading, length, opening, freed, lengthened)
-  prove @segments == Summary.add_singly.after(length).self.segments
+  prove if has_just_taken(old @segments, reading) {
+    @segments == after_adds(old self, reading, rest).segments
+  } by {
+    rest_are_as_singly(old self, reading, rest, freed, @segments[..@budget - freed])
+  }
 }
 
 // Merges up to `most` pairs that have no spread, oldest first, and returns how many. Such a merge
@@ -93,7 +104,7 @@ fn merge_equal(edit segments: List<Segment>, most: Int) -> Int {
 fn lengthen_last(edit segments: [Segment], reading: Int, length: Int) {
   proved require segments.size >= 1 and 1 <= length <= max_count - end_of(segments)
 
-  claim is_lengthened(old segments, segments.size - 1, reading, length, segments)
+  claim is_lengthened_and_shifted(old segments, segments.size - 1, reading, length, segments)
 
   last = segments.size - 1
   segments[last] = joined(segments[last], equal_readings(segments[last].end, length, reading))
@@ -121,4 +132,18 @@ internal fn Summary.add_singly(edit self, reading: Int, length: Int) fails Negat
   if length < 0 { fail NegativeLength { length } }
   if @count().checked_add(length) is none { fail Full {} }
   for _ in 0..length { @add(reading) }
+}
+
+// `after` is `before` once `add_held` has added `done` of its `length` positions singly.
+spec fn is_opening(before: Summary, reading: Int, done: Int, length: Int, after: Summary) -> Bool {
+  // However long the reading held, the budget limits how many are added singly, and no more than
+  // one of those has to search for a pair to merge.
+  is_cheap =
+    done <= after.budget and (done <= 1 or after.segments.size == before.segments.size + done)
+
+  is_cheap
+    and after.budget == before.budget
+    and after.count() == before.count() + done
+    and after.segments.size == min(before.segments.size + done, after.budget)
+    and if 0 < done < length { has_just_taken(after.segments, reading) }
 }
