@@ -1,4 +1,4 @@
-// The laws on examples. Only proved.stet can show that a series meets a law's conditions.
+// The laws on examples. Only a call in laws/ can show that a series meets a law's conditions.
 test "three noisy plateaus keep their steps in a budget of three" {
   readings = [10, 12, 11, 10, 15, 30, 32, 31]
   summary = summarize_steps(3, readings, [0, 0, 0, 0, 1, 2, 2, 2], 2)
@@ -21,8 +21,10 @@ test "clear steps cross a level exactly, unless it's inside a plateau's noise" {
 }
 
 test "the series that only just meet the laws' conditions get what the laws promise" {
-  expect barely_clear_steps() == [:rise(3), :fall(5)]
+  expect barely_clear_steps().segments.map(segment => segment.start) == [0, 3, 5]
+  expect barely_clear_crossings() == [:rise(3), :fall(5)]
   expect barely_enough_room().segments.all(segment => segment.spread() <= 20)
   expect resumed_midway().segments[0].total() == 15
+  expect asked_after_resuming() == resumed_midway()
   expect held_midway().segments.map(segment => segment.total()) == [0, 21]
 }
