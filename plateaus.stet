@@ -15,7 +15,7 @@ import ./distances {
 }
 import ./segment { equal_readings, joined, joined_spread, max_count }
 
-part crossing, held, stretch, proofs/held, proofs/stretch
+part crossing, fitting, held, stretch, proofs/held, proofs/stretch
 
 pub type Segment = segment.Segment
 
@@ -118,7 +118,7 @@ fn tightest_pair(segments: [Segment], newest: Segment) -> Int {
   best
 }
 
-// The claims above are written in terms of these definitions.
+// The claims above, and the proofs that rest on them, are written in terms of these definitions.
 
 // The position after the last one that the segments cover.
 spec fn end_of(segments: [Segment]) -> Int { segments.last()?.end else 0 }
@@ -133,6 +133,13 @@ pub spec fn is_unbroken(segments: [Segment]) -> Bool {
 // Each segment holds just one reading.
 pub spec fn is_unmerged(segments: [Segment]) -> Bool {
   every each in segments { each.end - each.start == 1 }
+}
+
+// The segments, and then this reading in one of its own, before any merge.
+internal spec fn with_arrival(segments: [Segment], reading: Int) -> [Segment] {
+  require end_of(segments) < max_count
+
+  segments + [equal_readings(end_of(segments), 1, reading)]
 }
 
 // The spread of the pair at `at` and `at + 1`: the furthest that either's high is above either's

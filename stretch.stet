@@ -149,27 +149,7 @@ inline fn combined(question: Question, a: i128, b: i128) -> i128 {
   }
 }
 
-// The claims above are written in terms of these definitions.
-
-// Any series at all, even one that's too long for a list in memory.
-pub spec data Series { readings: List<Int> }
-
-// These readings have the segment's size, its low as their least, its high as their greatest, and
-// its total if that's known.
-pub spec fn are_readings_of(whole: Segment, readings: [Int]) -> Bool {
-  readings.size == whole.end - whole.start
-    and (every reading in readings { whole.low <= reading <= whole.high })
-    and (any reading in readings { reading == whole.low })
-    and (any reading in readings { reading == whole.high })
-    and if whole.total() is some(total) { readings.sum() == total }
-}
-
-// The series fits the segments.
-pub spec fn series_fits(segments: [Segment], series: [Int]) -> Bool {
-  series.size == end_of(segments) and every each in segments {
-    each.end <= series.size and are_readings_of(each, series[each.start..each.end])
-  }
-}
+// The claims above are written in terms of these definitions, and those in fitting.stet.
 
 // The stretch's readings, as far as the series goes.
 spec fn Stretch.part_of(self, series: [Int]) -> [Int] {

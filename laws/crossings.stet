@@ -58,8 +58,7 @@ pub fn find_crossings(budget: Budget, readings: [Int], level: Int) -> List<Cross
 
 // A crossing is reported by the segment that it's in, or by the one before that.
 proof fn some_segment_reports(summary: Summary, readings: [Int], level: Int, at: Int) {
-  require summary.count() == readings.size, crosses_at(readings, at, level)
-  require every segment in summary.segments { fits(segment, readings) }
+  require series_fits(summary.segments, readings), crosses_at(readings, at, level)
 
   claim any index in 0..summary.segments.size {
     crossing_at(summary.segments, index, level) is some(crossing) and includes(crossing, at)
@@ -75,8 +74,7 @@ proof fn some_segment_reports(summary: Summary, readings: [Int], level: Int, at:
 }
 
 proof fn report_is_real(summary: Summary, readings: [Int], level: Int, index: Int) {
-  require summary.count() == readings.size, 0 <= index < summary.segments.size
-  require every segment in summary.segments { fits(segment, readings) }
+  require series_fits(summary.segments, readings), 0 <= index < summary.segments.size
 
   claim if crossing_at(summary.segments, index, level) is some(crossing) {
     is_real(crossing, readings, level)
@@ -138,6 +136,12 @@ pub fn find_step_crossings(
   // A segment that's no wider than the noise has no clear step inside it.
   prove every segment in summary.segments {
     every at in segment.start..segment.end { plateau[at] == plateau[segment.start] }
+  }
+
+  // So a segment is on the same side of the level as its plateau.
+  prove every segment in summary.segments {
+    (if is_below(readings, plateau, plateau[segment.start], level) { segment.high < level })
+      and if is_above(readings, plateau, plateau[segment.start], level) { segment.low >= level }
   }
 
   summary.crossings(level)

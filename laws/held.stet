@@ -3,7 +3,7 @@ part of proved
 
 // If the readings after a save are one that held, all that `resume` claims is still true.
 pub fn resume_held(saved: Summary, readings: [Int], reading: Int) -> Summary {
-  proved require every segment in saved.segments { was_saved_from(segment, readings) }
+  proved require every segment in saved.segments { span_fits(segment, readings) }
   proved require every at in saved.count()..readings.size { readings[at] == reading }
 
   claim same as resume

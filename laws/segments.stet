@@ -1,40 +1,56 @@
 // The segments describe the readings truthfully.
 part of proved
 
-// The segment's low and high are the least and the greatest of the readings in its span.
-spec fn fits(segment: Segment, readings: [Int]) -> Bool {
-  segment.end <= readings.size
-    and (every at in segment.start..segment.end { segment.low <= readings[at] <= segment.high })
-    and (any at in segment.start..segment.end { readings[at] == segment.low })
-    and (any at in segment.start..segment.end { readings[at] == segment.high })
-}
-
-// The segment's total is known, and is the sum of the readings in its span.
-spec fn has_exact_total(segment: Segment, readings: [Int]) -> Bool {
-  segment.end <= readings.size
-    and segment.total() is some(total)
-    and total == readings[segment.start..segment.end].sum()
-}
-
-// Any series is described truthfully, and uses as much of the budget as it can.
+// Any series fits its segments, which know their totals and use as much of the budget as they can.
 pub fn summarize(budget: Budget, readings: [Int]) -> Summary {
   claim succeeds and result.count() == readings.size
   claim succeeds and result.segments.size == min(budget, readings.size)
-  claim succeeds and every segment in result.segments { fits(segment, readings) }
-  claim succeeds and every segment in result.segments { has_exact_total(segment, readings) }
+  claim succeeds and series_fits(result.segments, readings)
+  claim succeeds and every segment in result.segments { segment.total() is not none }
 
   var summary = Summary.new(budget)
-  for at, reading in readings {
+  for at in 0..readings.size {
     invariant summary.budget == budget and summary.count() == at
-    invariant every segment in summary.segments { has_exact_total(segment, readings) }
+    invariant every segment in summary.segments { segment.total() is not none }
+    invariant every segment in summary.segments { span_fits(segment, readings) }
 
-    // A new segment fits its one reading, and merging two that fit makes one that fits.
-    invariant every segment in summary.segments { fits(segment, readings) }
-
-    summary.add(reading)
+    add_next(edit summary, readings)
   }
 
   summary
+}
+
+// Adds the next reading of a series, which goes on fitting. Each law that adds readings calls this.
+fn add_next(edit summary: Summary, readings: [Int]) {
+  proved require summary.count() < readings.size
+  proved require every segment in summary.segments { span_fits(segment, readings) }
+
+  claim succeeds and every segment in summary.segments { span_fits(segment, readings) }
+
+  reading = readings[summary.count()]
+  spec arrived = with_arrival(summary.segments, reading)
+  summary.add(reading)
+
+  prove every at in 0..arrived.size - 1 {
+    if is_merge(arrived, at, summary.segments) {
+      every segment in summary.segments { span_fits(segment, readings) }
+    }
+  } by {
+    merge_keeps_fit(arrived, at, summary.segments, readings)
+  }
+}
+
+// A series that fits two neighbors fits the segment that they're merged into.
+proof fn merge_keeps_fit(before: [Segment], at: Int, after: [Segment], readings: [Int]) {
+  require 0 <= at < before.size - 1, is_unbroken(before), is_merge(before, at, after)
+  require every segment in before { span_fits(segment, readings) }
+
+  claim every segment in after { span_fits(segment, readings) }
+
+  (older, newer) = (before[at], before[at + 1])
+  prove readings[older.start..newer.end]
+    == readings[older.start..older.end] + readings[newer.start..newer.end]
+  prove span_fits(after[at], readings)
 }
 
 // Each position that has been given out is in exactly one segment.

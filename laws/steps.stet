@@ -29,7 +29,7 @@ pub fn summarize_steps(budget: Budget, readings: [Int], plateau: [Int], noise: I
   proved require has_clear_steps(readings, plateau, noise)
 
   claim succeeds and result.count() == readings.size
-  claim succeeds and every segment in result.segments { fits(segment, readings) }
+  claim succeeds and series_fits(result.segments, readings)
   claim succeeds and every segment in result.segments { segment.high - segment.low <= noise }
   claim succeeds and every at in 1..readings.size {
     if plateau[at] != plateau[at - 1] {
@@ -40,7 +40,7 @@ pub fn summarize_steps(budget: Budget, readings: [Int], plateau: [Int], noise: I
   var summary = Summary.new(budget)
   for at, reading in readings {
     invariant summary.budget == budget and summary.count() == at
-    invariant every segment in summary.segments { fits(segment, readings) }
+    invariant every segment in summary.segments { span_fits(segment, readings) }
 
     // One segment over budget is more segments than plateaus, so some pair is on one plateau. The
     // pair that's merged is no wider than that one.
@@ -54,7 +54,7 @@ pub fn summarize_steps(budget: Budget, readings: [Int], plateau: [Int], noise: I
       climbs_a_plateau_each(arrived, readings, plateau, budget, noise, budget)
     }
 
-    summary.add(reading)
+    add_next(edit summary, readings)
   }
 
   prove every at in 1..readings.size {
@@ -86,7 +86,7 @@ proof fn climbs_a_plateau_each(
   require has_plateaus(readings, plateau, most, noise), has_clear_steps(readings, plateau, noise)
   require is_unbroken(segments), 0 <= index < segments.size
   require every segment in segments {
-    fits(segment, readings) and segment.high - segment.low <= noise
+    span_fits(segment, readings) and segment.high - segment.low <= noise
   }
 
   claim plateau[segments[index].start] >= index
@@ -118,7 +118,7 @@ pub fn summarize_with_spare_room(
   var summary = Summary.new(budget)
   for at, reading in readings {
     invariant summary.budget == budget and summary.count() == at
-    invariant every segment in summary.segments { fits(segment, readings) }
+    invariant every segment in summary.segments { span_fits(segment, readings) }
 
     // One segment over budget is two for each plateau, so some pair has no step anywhere in it.
     invariant every segment in summary.segments { segment.high - segment.low <= noise }
@@ -131,7 +131,7 @@ pub fn summarize_with_spare_room(
       climbs_a_plateau_each_pair(arrived, readings, plateau, most, noise, most)
     }
 
-    summary.add(reading)
+    add_next(edit summary, readings)
   }
 
   prove every at in 1..readings.size {
@@ -163,7 +163,7 @@ proof fn climbs_a_plateau_each_pair(
 ) {
   require has_plateaus(readings, plateau, most, noise)
   require is_unbroken(segments), 1 <= pairs, 2 * pairs <= segments.size
-  require every segment in segments { fits(segment, readings) }
+  require every segment in segments { span_fits(segment, readings) }
 
   claim plateau[segments[2 * pairs - 1].end - 1] >= pairs
     or any pair in 0..2 * pairs - 1 { combined_spread(segments, pair) <= noise }

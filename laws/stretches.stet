@@ -10,10 +10,7 @@ pub proof fn truth_is_within_bounds(
   end: Int,
   level: Int,
 ) {
-  require summary.count() == readings.size, 0 <= start < end <= readings.size
-  require every segment in summary.segments {
-    fits(segment, readings) and has_no_wrong_total(segment, readings)
-  }
+  require series_fits(summary.segments, readings), 0 <= start < end <= readings.size
 
   spec asked = readings[start..end]
 
@@ -34,10 +31,7 @@ pub proof fn truth_is_within_bounds(
     mean.at_least * (end - start) <= asked.sum() <= mean.at_most * (end - start)
   }
 
-  prove every segment in summary.segments {
-    are_readings_of(segment, readings[segment.start..segment.end])
-  }
-
+  // A stretch's claims are about every `Series`, so this names the one to apply them to.
   series = Series { readings }
   prove series_fits(summary.segments, series.readings)
 }

@@ -24,13 +24,6 @@ spec fn after_adds(summary: Summary, reading: Int, count: Int) -> Summary {
   if count == 0 { summary } else { after_add(after_adds(summary, reading, count - 1), reading) }
 }
 
-// The segments, and then this reading in one of its own, before any merge.
-spec fn with_arrival(segments: [Segment], reading: Int) -> [Segment] {
-  require end_of(segments) < max_count
-
-  segments + [equal_readings(end_of(segments), 1, reading)]
-}
-
 // The segment is just as `add` makes one for this reading.
 spec fn is_single(each: Segment, reading: Int) -> Bool {
   each.end == each.start + 1
