@@ -46,8 +46,7 @@ pub fn summarize_steps(budget: Budget, readings: [Int], plateau: [Int], noise: I
     // pair that's merged is no wider than that one.
     invariant every segment in summary.segments { segment.high - segment.low <= noise }
 
-    spec arrived = summary.segments
-      + [Segment { start: at, end: at + 1, low: reading, high: reading, recorded_total: reading }]
+    spec arrived = with_arrival(summary.segments, reading)
     prove if arrived.size > budget {
       any pair in 0..budget { combined_spread(arrived, pair) <= noise }
     } by {
@@ -123,8 +122,7 @@ pub fn summarize_with_spare_room(
     // One segment over budget is two for each plateau, so some pair has no step anywhere in it.
     invariant every segment in summary.segments { segment.high - segment.low <= noise }
 
-    spec arrived = summary.segments
-      + [Segment { start: at, end: at + 1, low: reading, high: reading, recorded_total: reading }]
+    spec arrived = with_arrival(summary.segments, reading)
     prove if arrived.size > budget {
       any pair in 0..budget { combined_spread(arrived, pair) <= noise }
     } by {
