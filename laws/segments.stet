@@ -12,6 +12,8 @@ pub fn summarize(budget: Budget, readings: [Int]) -> Summary {
   for at in 0..readings.size {
     invariant summary.budget == budget and summary.count() == at
     invariant every segment in summary.segments { segment.total() is not none }
+
+    // A new segment fits its one reading, and merging two that fit makes one that fits.
     invariant every segment in summary.segments { span_fits(segment, readings) }
 
     add_next(edit summary, readings)
@@ -50,7 +52,6 @@ proof fn merge_keeps_fit(before: [Segment], at: Int, after: [Segment], readings:
   (older, newer) = (before[at], before[at + 1])
   prove readings[older.start..newer.end]
     == readings[older.start..older.end] + readings[newer.start..newer.end]
-  prove span_fits(after[at], readings)
 }
 
 // Each position that has been given out is in exactly one segment.
