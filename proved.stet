@@ -31,8 +31,8 @@ import bytes
 import json
 import ./plateaus {
   Bounds, Budget, Crossing, NegativeLength, Segment, Series, Summary, are_readings_ignoring_total,
-  are_readings_of, combined_spread, crossing_at, is_merge, is_unbroken, series_fits, span_fits,
-  with_arrival,
+  are_readings_of, combined_spread, crossing_at, is_merge, is_tightest, is_unbroken, series_fits,
+  span_fits, with_arrival,
 }
 
 part laws/segments, laws/steps, laws/crossings, laws/saves, laws/held, laws/stretches

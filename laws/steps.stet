@@ -54,6 +54,7 @@ pub fn summarize_steps(budget: Budget, readings: [Int], plateau: [Int], noise: I
     }
 
     add_next(edit summary, readings)
+    proof stays_within_noise(arrived, summary.segments, noise)
   }
 
   prove every at in 1..readings.size {
@@ -96,6 +97,18 @@ proof fn climbs_a_plateau_each(
   }
 }
 
+// If some pair is within the noise, then so is the tightest pair, which is the one that's merged.
+proof fn stays_within_noise(arrived: [Segment], after: [Segment], noise: Int) {
+  require every segment in arrived { segment.high - segment.low <= noise }
+  require after == arrived
+    or (any pair in 0..arrived.size - 1 { combined_spread(arrived, pair) <= noise })
+      and any at in 0..arrived.size - 1 {
+        is_tightest(arrived, at) and is_merge(arrived, at, after)
+      }
+
+  claim every segment in after { segment.high - segment.low <= noise }
+}
+
 // With two segments for each plateau, less one, it doesn't matter how small some steps are. No
 // segment is wider than the noise, so each jump that's larger than the noise keeps its position.
 pub fn summarize_with_spare_room(
@@ -130,6 +143,7 @@ pub fn summarize_with_spare_room(
     }
 
     add_next(edit summary, readings)
+    proof stays_within_noise(arrived, summary.segments, noise)
   }
 
   prove every at in 1..readings.size {
