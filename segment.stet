@@ -77,8 +77,9 @@ pub fn Segment.mean(self) -> Int? {
   Int((total + @size() / 2).floor_div(@size()))
 }
 
-// The segment that holds this reading `length` times over.
-pub fn equal_readings(start: Int, length: Int, reading: Int) -> Segment {
+// The segment that holds this reading `length` times over. Without `inline`, each `add` takes about
+// 2 ns longer.
+pub inline fn equal_readings(start: Int, length: Int, reading: Int) -> Segment {
   proved require start >= 0 and 1 <= length <= max_count - start
 
   total = i128(reading) * length
