@@ -122,7 +122,7 @@ These hold for every budget and every series. The top of proved.stet says where 
 What's proved about your readings doesn't cover a save that was edited or damaged. The proofs assume that memory doesn't run out, and that Stet's own bytes and json modules keep their claims.
 
 ## What's only tested or checked at run time
-- **Releases.** A program that says `must not panic`, and gives a valid budget, can be released with no claims of its own. Its first release proves some of the package again. test/release.sh tests that with a program that makes every call on any input.
+- **Releases.** A program that says `must not panic`, and gives a valid budget, can be released with no claims of its own. Its first release proves some of the package again. test/release.sh tests that with a program that makes every call on any input, and test/claims.sh releases one whose own claims rest on the package's.
 - **Time.** No running time is proved. test/speed.sh tests that at a budget of 100,000, `add_held` takes no longer than 200 calls of `add`, for lengths up to 2^62. At budgets up to 10,000, a year of reports has to take under five seconds, and less than adding them singly.
 - **Memory.** The limits on what adding readings takes are tested in native code, for budgets up to 70, on summaries that were built, copied or read back.
 - **Saves.** Reading an earlier version's save is tested against fixed bytes and JSON that the first version wrote, and this version has fixed samples too. They're refused if they're cut short, and the bytes are refused if anything follows them.

@@ -135,8 +135,13 @@ pub spec fn is_unmerged(segments: [Segment]) -> Bool {
   every each in segments { each.end - each.start == 1 }
 }
 
+// A proof's Ints have no limit. The package's own proofs infer this range wherever a reading is put
+// in a segment, but a user's claim about `add_held` needs it to be stated (test/claims.sh).
+// Use it only there: with it on every reading in proofs/held.stet, `stet add` refused the package.
+internal type Reading = Int where Int.min_value() <= it <= Int.max_value()
+
 // The segments, and then this reading in one of its own, before any merge.
-internal spec fn with_arrival(segments: [Segment], reading: Int) -> [Segment] {
+internal spec fn with_arrival(segments: [Segment], reading: Reading) -> [Segment] {
   require end_of(segments) < max_count
 
   segments + [equal_readings(end_of(segments), 1, reading)]

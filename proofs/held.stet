@@ -15,7 +15,7 @@ fn after_add(summary: Summary, reading: Int) -> Summary {
 }
 
 // The summary after this many calls of `add`.
-spec fn after_adds(summary: Summary, reading: Int, count: Int) -> Summary {
+spec fn after_adds(summary: Summary, reading: Reading, count: Int) -> Summary {
   require summary.segments.size == summary.budget and 0 <= count <= max_count - summary.count()
 
   claim result.segments.size == result.budget == summary.budget
@@ -44,7 +44,7 @@ spec fn is_extended(before: [Segment], reading: Int, count: Int, after: [Segment
 }
 
 // With no room left, a reading merges the tightest pair, and that records its total if it's known.
-proof fn one_is_merged(before: Summary, reading: Int, at: Int) {
+proof fn one_is_merged(before: Summary, reading: Reading, at: Int) {
   require 0 <= at < before.segments.size == before.budget and end_of(before.segments) < max_count
 
   spec arrived = with_arrival(before.segments, reading)
@@ -100,7 +100,7 @@ spec fn without_gap(segments: [Segment], last: Int, next: Int) -> [Segment] {
 }
 
 // While there's an older pair with no spread, a reading merges that, and stays a single.
-proof fn one_frees_room(before: Summary, reading: Int, merged: [Segment], at: Int) {
+proof fn one_frees_room(before: Summary, reading: Reading, merged: [Segment], at: Int) {
   require before.count() < max_count
   require is_extended(merged, reading, before.budget - merged.size, before.segments)
   require 0 <= at < merged.size - 1 and combined_spread(merged, at) == 0 and is_tightest(merged, at)
@@ -120,7 +120,7 @@ proof fn one_frees_room(before: Summary, reading: Int, merged: [Segment], at: In
 }
 
 // So the first readings make the same merges as `merge_equal` does.
-proof fn equal_pairs_go_first(before: Summary, reading: Int, freed: Int) {
+proof fn equal_pairs_go_first(before: Summary, reading: Reading, freed: Int) {
   spec after = after_adds(before, reading, freed)
   spec merged = after_equal_merges(before.segments, freed)
 
@@ -206,7 +206,7 @@ proof fn takes_next_again(before: [Segment], at: Int, reading: Int, length: Int,
 }
 
 // Merging at `at` and starting a new single comes to the same as lengthening that segment by one.
-proof fn one_is_taken_in(before: Summary, reading: Int, at: Int) {
+proof fn one_is_taken_in(before: Summary, reading: Reading, at: Int) {
   require before.segments.size == before.budget and takes_next(before.segments, at, reading)
 
   claim is_lengthened_and_shifted(
@@ -221,7 +221,7 @@ proof fn one_is_taken_in(before: Summary, reading: Int, at: Int) {
 }
 
 // A segment that takes in the next of these readings takes in any number of them.
-proof fn rest_are_taken_in(before: Summary, reading: Int, at: Int, more: Int) {
+proof fn rest_are_taken_in(before: Summary, reading: Reading, at: Int, more: Int) {
   require before.segments.size == before.budget and takes_next(before.segments, at, reading)
   require 1 <= more <= max_count - before.count()
 
@@ -242,7 +242,7 @@ proof fn rest_are_taken_in(before: Summary, reading: Int, at: Int, more: Int) {
 // that was merged.
 proof fn rest_are_as_singly(
   before: Summary,
-  reading: Int,
+  reading: Reading,
   rest: Int,
   freed: Int,
   lengthened: [Segment],
